@@ -1,7 +1,7 @@
 import ./drum { Drum }
 import ./puzzle { Note }
 import ./samples { puzzle_of, strikes_of }
-import ./bell
+import ./bell { Bell }
 
 test "par takes one long turn where two short ones would also do" {
   expect best_solution(puzzle_of("E2 D2 C4", "D.CG", "E1 C1 E3 E4")) == strikes_of("E3")
@@ -30,7 +30,7 @@ test "par agrees with trying every run of strikes" (
   picks: [u8; 4],
 ) {
   // With few bells, a tune can often be played in several ways.
-  drum = Drum { notches: pins.map(is_pinned => if is_pinned { some(bell.Bell.c) } else { none }) }
+  drum = Drum { notches: pins.map(is_pinned => if is_pinned { some(Bell.c) } else { none }) }
   keyboard = levers.map(lever => Lever { ..lever, bell: if lever.bell == :d { :d } else { :c } })
   played = drum.perform(picks.map(pick => keyboard[pick % 3]))
   puzzle = Puzzle {
