@@ -1,20 +1,20 @@
-// Makes a puzzle of any tune. The pinsmith starts from a bare drum, on which the tune can be played
-// by hand, and tinkers with the pins and levers by simulated annealing. It keeps no change that
-// leaves the tune unplayable.
+// Makes a puzzle of any tune. The pinsmith starts from a dull machine that can play it, and tinkers
+// with the pins and levers by simulated annealing. It keeps no change that leaves the tune
+// unplayable.
 import random
 import ./bell { Bell }
 import ./drum { Drum, Lever, Turn }
 import ./puzzle { Note, Puzzle }
 import ./survey { survey }
 
-pub table Level | label: Str | notches: Size | levers_for_a_bell: Turn | longest_turn: Turn {
-  gentle        | "Gentle"   | 12            | 2                       | 5
-  tricky        | "Tricky"   | 18            | 2                       | 7
-  fiendish      | "Fiendish" | 24            | 3                       | 9
+pub table Level | label: Str | fewest_notches: Size | levers_for_a_bell: Turn | longest_turn: Turn {
+  gentle        | "Gentle"   | 12                   | 2                       | 5
+  tricky        | "Tricky"   | 18                   | 2                       | 7
+  fiendish      | "Fiendish" | 24                   | 3                       | 9
 }
 
-// Drafts cool for this many rounds, and are then heated again to shake them out of a rut.
-const rounds_to_cool = 10_000
+// A draft cools for this many rounds, and then the pinsmith starts on another.
+pub const rounds_for_a_draft = 10_000
 
 data Draft { puzzle: Puzzle, merit: F64 }
 pub type Pinsmith { level: Level, rng: random.Rng, current: Draft, best: Draft, rounds: Int = 0 }
@@ -22,21 +22,44 @@ pub type Pinsmith { level: Level, rng: random.Rng, current: Draft, best: Draft, 
 pub fn Pinsmith.new(tune: [Note], level: Level, seed: Int) -> Pinsmith {
   require tune.size > 0
 
+  draft = first_draft(tune, level, is_bare: true)
+  Pinsmith { level, rng: random.new(seed), current: draft, best: draft }
+}
+
+// Either kind of first draft can be solved. On a bare drum every note is struck, and otherwise
+// every third note is struck with a lever that turns two notches.
+fn first_draft(tune: [Note], level: Level, is_bare: Bool) -> Draft {
   var levers = List<Lever>()
   for bell in Bell.all.filter(bell => tune.any(note => note.bell == bell)) {
     for turn in 1..=level.levers_for_a_bell { levers.push(Lever { bell, turn }) }
   }
 
-  puzzle = Puzzle { tune, drum: Drum { notches: List.filled(level.notches, none) }, levers }
-  draft = Draft { merit: merit_of(puzzle) else panic("a bare drum plays any tune"), puzzle }
-  Pinsmith { level, rng: random.new(seed), current: draft, best: draft }
+  var notches = List<Bell?>()
+  for place, note in tune {
+    if place % 3 != 0 {
+      notches.push(if is_bare { none } else { some(note.bell) })
+    }
+  }
+
+  while notches.size < max(level.fewest_notches, 2 * tune.size.ceil_div(3)) { notches.push(none) }
+
+  puzzle = Puzzle { tune, drum: Drum { notches }, levers }
+  Draft { merit: merit_of(puzzle) else panic("a first draft can be solved"), puzzle }
 }
 
 pub fn Pinsmith.best_puzzle(self) -> Puzzle { @best.puzzle }
 
 pub fn Pinsmith.tinker(edit self, rounds: Size) {
   for _ in 0..rounds {
-    heat = 1.5 * (1.0 - F64(@rounds % rounds_to_cool) / F64(rounds_to_cool))
+    (drafts, round) = (@rounds / rounds_for_a_draft, @rounds % rounds_for_a_draft)
+
+    // A bare drum tends toward a few pins that are used many times, which suits a tune that repeats
+    // itself.
+    if round == 0 {
+      @current = first_draft(@best.puzzle.tune, @level, is_bare: drafts % 2 == 1)
+    }
+
+    heat = 2.5 * (1.0 - F64(round) / F64(rounds_for_a_draft))
     @rounds += 1
     var puzzle = copy @current.puzzle
     for _ in 0..=@rng.below(3) { @alter(edit puzzle) }
@@ -52,17 +75,20 @@ pub fn Pinsmith.tinker(edit self, rounds: Size) {
 // par.
 fn merit_of(puzzle: Puzzle) -> F64? {
   ending = try survey(puzzle)
-  drum_share = 1.0 - F64(ending.fewest) / F64(puzzle.tune.size)
+
+  // With under a third of the notes left to strike, there's too little to work out.
+  labor = F64(max(ending.fewest, puzzle.tune.size / 3))
   cunning = min(-ending.chance_of_fewest.ln(), 6.0)
-  25.0 * drum_share + cunning + 1.5 * ending.chance.ln()
+  room_to_improve = F64(min(ending.most - ending.fewest, 4))
+  cunning + room_to_improve + ending.chance.ln() - 2.0 * labor
 }
 
 fn Pinsmith.alter(edit self, edit puzzle: Puzzle) {
-  notch = @rng.below(@level.notches)
+  notch = @rng.below(puzzle.drum.notches.size)
   match @rng.below(8) {
     0 | 1 => puzzle.drum.notches[notch] = puzzle.tune[@rng.below(puzzle.tune.size)].bell
     2 => puzzle.drum.notches[notch] = none
-    3 | 4 => puzzle.drum = moved(puzzle.drum, notch, @rng.below(@level.notches))
+    3 | 4 => puzzle.drum = moved(puzzle.drum, notch, @rng.below(puzzle.drum.notches.size))
     else => @regear(edit puzzle.levers)
   }
 }

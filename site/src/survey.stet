@@ -4,16 +4,16 @@
 import ./drum { Lever }
 import ./puzzle { Puzzle }
 
-// How the hasty player comes to some point: the chance that they get there at all, the fewest
-// strikes that it takes, and the chance that they get there in that few.
-pub data Arrival { chance: F64, fewest: Int, chance_of_fewest: F64 }
+// How the hasty player comes to some point: the chance that they get there at all, the most and the
+// fewest strikes that it takes, and the chance that they get there in that few.
+pub data Arrival { chance: F64, most: Int, fewest: Int, chance_of_fewest: F64 }
 
 // Returns how the end of the tune is reached, or none if it can't be.
 pub fn survey(puzzle: Puzzle) -> Arrival? {
   positions = puzzle.drum.notches.size
   var arrivals: List<Arrival?> = List.filled(puzzle.tune.size * positions + 1, none)
   end = arrivals.size - 1
-  arrivals[0] = Arrival { chance: 1.0, fewest: 0, chance_of_fewest: 1.0 }
+  arrivals[0] = Arrival { chance: 1.0, most: 0, fewest: 0, chance_of_fewest: 1.0 }
   for point in 0..end {
     here = copy arrivals[point] else continue
     (place, position) = (point / positions, point % positions)
@@ -48,6 +48,7 @@ fn notes_fitted(puzzle: Puzzle, place: Size, position: Size, lever: Lever) -> In
 fn Arrival.after_strike(self, share: F64) -> Arrival {
   Arrival {
     chance: @chance * share,
+    most: @most + 1,
     fewest: @fewest + 1,
     chance_of_fewest: @chance_of_fewest * share,
   }
@@ -58,6 +59,7 @@ fn Arrival.merged(self, earlier: Arrival?) -> Arrival {
   fewest = min(@fewest, other.fewest)
   Arrival {
     chance: @chance + other.chance,
+    most: max(@most, other.most),
     fewest,
     chance_of_fewest: @chance_within(fewest) + other.chance_within(fewest),
   }
