@@ -41,6 +41,7 @@ pub fn Drum.steps_of(self, position: Size, lever: Lever) -> List<Step> {
 // All that a run of strikes does, from the drum's start.
 pub fn Drum.perform(self, strikes: [Lever]) -> List<Step> {
   claim bells_of(result) == music(self, 0, strikes)
+  claim result.size == strikes.size + travel(strikes)
 
   // However the turning is split among strikes, no notch is skipped, repeated or out of order.
   claim result.filter(step => step is :notch(_)) == passing(self, 0, travel(strikes))
@@ -48,6 +49,7 @@ pub fn Drum.perform(self, strikes: [Lever]) -> List<Step> {
   var steps = List<Step>(), position: Size = 0
   for at, lever in strikes {
     invariant bells_of(steps) + music(self, position, strikes[at..]) == music(self, 0, strikes)
+    invariant steps.size == at + travel(strikes[..at])
     invariant position == travel(strikes[..at]) % @notches.size
     invariant steps.filter(step => step is :notch(_)) == passing(self, 0, travel(strikes[..at]))
 

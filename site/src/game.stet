@@ -1,0 +1,53 @@
+// One attempt at a puzzle. A strike counts at once, but the machine takes time to play it, so a
+// quick player gets ahead of the bells. `played` says how far the machine has got.
+import ./drum { Lever, Step }
+import ./par { is_playable }
+import ./puzzle { Puzzle, Verdict }
+
+pub type Game {
+  pub readonly puzzle: Puzzle,
+  pub readonly strikes: List<Lever> = [],
+  pub readonly steps: List<Step> = [],
+  pub readonly played: Size = 0,
+}
+  // Only the puzzle's own levers are struck, so no game can beat par.
+  claim is_playable(@puzzle, @strikes)
+  claim @steps == @puzzle.drum.perform(@strikes)
+  claim @played <= @steps.size
+
+pub fn Game.new(puzzle: Puzzle) -> Game { Game { puzzle } }
+
+pub fn Game.verdict(self) -> Verdict { @puzzle.judge(@strikes) }
+
+pub fn Game.played_steps(self) -> [Step] { @steps[..@played] }
+
+// The levers lock after a wrong note, and at the end of the tune.
+pub fn Game.strike(edit self, lever: Lever) -> Bool {
+  claim result == (@puzzle.levers.has(lever) and old @verdict() is :unfinished(_))
+  claim @strikes == if result { old @strikes + [lever] } else { old @strikes }
+  claim @played == old @played
+
+  if not @puzzle.levers.has(lever) or @verdict() is not :unfinished(_) { return false }
+  @strikes.push(lever)
+  @steps = @puzzle.drum.perform(@strikes)
+  true
+}
+
+pub fn Game.take_back(edit self) {
+  claim @strikes == (old @strikes)[..max(0, old @strikes.size - 1)]
+  claim @played == min(old @played, @steps.size)
+
+  _ = @strikes.pop()
+  @steps = @puzzle.drum.perform(@strikes)
+  @played = min(@played, @steps.size)
+}
+
+// Hands out each step once, in order, and returns none when the machine has caught up.
+pub fn Game.play_step(edit self) -> Step? {
+  claim result == @steps.get(old @played)
+  claim @played == min(old @played + 1, @steps.size) and @strikes == old @strikes
+
+  step = try @steps.get(@played)
+  @played += 1
+  step
+}
