@@ -40,3 +40,13 @@ pub fn Puzzle.judge(self, strikes: [Lever]) -> Verdict {
 
   if notes.size == melody.size { :solved } else { :unfinished(notes.size) }
 }
+
+// The bells that the puzzle uses, from the lowest.
+pub fn Puzzle.bells(self) -> List<Bell> {
+  Bell.all.filter(bell => @drum.notches.has(bell) or @levers.any(lever => lever.bell == bell))
+}
+
+// A bell's levers, from the shortest turn.
+pub fn Puzzle.levers_of(self, bell: Bell) -> List<Lever> {
+  @levers.filter(lever => lever.bell == bell).sorted_by(lever => lever.turn)
+}

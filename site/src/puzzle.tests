@@ -23,3 +23,9 @@ test "the first wrong note is the one that's reported" {
   expect verdict("C1") == :astray(0)
   expect verdict("E1 E3") == :astray(2)
 }
+
+test "the keyboard is in order, and the tower has a bell that only the drum rings" {
+  puzzle = puzzle_of("E2 D2 C4", "D.", "E3 C1 E1")
+  expect puzzle.bells() == [:c, :d, :e]
+  expect puzzle.levers_of(:e) == strikes_of("E1 E3")
+}

@@ -1,0 +1,15 @@
+// What the page tests share: the things that a player does, and the things that they read.
+import test_tabs { BrowserTab, css, wait }
+import ./samples { strikes_of }
+import ./wording
+
+// Strikes levers that are written as in "E3 D1", without waiting for the machine.
+pub fn strike(tab: BrowserTab, levers: Str) {
+  for lever in strikes_of(levers) { tab.click(wording.lever_name(lever)) }
+}
+
+pub fn status(tab: BrowserTab) -> Text { tab.texts(css(".controls [role=status]")).join("") }
+
+pub fn tally(tab: BrowserTab) -> List<Text> { tab.texts(css(".tally dd")) }
+
+pub fn marks(tab: BrowserTab, selector: Str) -> Text { tab.texts(css(selector)).join(" ") }

@@ -1,0 +1,35 @@
+// Lines up what has rung with the tune, note by note, for the page to draw.
+import ./bell { Bell }
+import ./drum { Step }
+import ./puzzle { Note }
+
+// `strike` is the number of the strike, from 1, or none for a note that a pin rang.
+pub data Sounded { bell: Bell, strike: Int? }
+
+// `wanted` is none for a note that rang after the tune's end.
+pub data Place { wanted: Bell?, sounded: Sounded? }
+
+pub fn Place.is_wrong(self) -> Bool { @sounded is some(sounded) and @wanted != sounded.bell }
+
+// There's always one place past the end of the tune, so that the score keeps its size when a note
+// too many rings.
+pub fn places(tune: [Note], steps: [Step]) -> List<Place> {
+  notes = sounded_notes(steps)
+  List.filled_by(tune.size + 1, i => Place { wanted: tune.get(i)?.bell, sounded: notes.get(i) })
+}
+
+fn sounded_notes(steps: [Step]) -> List<Sounded> {
+  var notes = List<Sounded>(), strikes = 0
+  for step in steps {
+    match step {
+      :strike(lever) => {
+        strikes += 1
+        notes.push(Sounded { bell: lever.bell, strike: strikes })
+      }
+      :notch(some(bell)) => notes.push(Sounded { bell, strike: none })
+      :notch(none) => {}
+    }
+  }
+
+  notes
+}

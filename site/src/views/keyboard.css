@@ -1,0 +1,61 @@
+.keyboard {
+  display: flex;
+  padding: 14px var(--pier) 18px;
+  border-top: 6px solid #6b4526;
+  border-radius: 0 0 10px 10px;
+  background: repeating-linear-gradient(1deg, #0000 0 9px, #00000018 9px 11px), linear-gradient(#3f2716, #28180e);
+  box-shadow: inset 0 6px 10px #0008;
+}
+
+.column {
+  display: flex;
+  flex: 1 1 0;
+  flex-direction: column;
+  align-items: center;
+  gap: 12px;
+  min-width: 0;
+  /* The wire that runs up to the bell. */
+  background: linear-gradient(var(--wire), var(--wire)) top / 2px 90% no-repeat;
+}
+
+.baton {
+  display: flex;
+  align-items: center;
+  justify-content: center;
+  gap: 5px;
+  width: min(90%, 104px);
+  min-width: 0;
+  height: 44px;
+  padding: 0;
+  border-radius: 9px 9px 20px 20px;
+  background: linear-gradient(#f0cf9a, var(--oak) 45%, #b9884c);
+  box-shadow: 0 5px 0 #6f4a22, 0 8px 8px #0009, inset 0 1px 0 #fff8;
+  color: var(--ink);
+  font: 700 19px / 1 var(--font-sans);
+  cursor: pointer;
+  touch-action: manipulation;
+  user-select: none;
+  transition: translate 0.08s, box-shadow 0.08s, filter 0.2s;
+}
+
+.baton:active { translate: 0 4px; box-shadow: 0 1px 0 #6f4a22, 0 2px 3px #0009; }
+.baton:focus-visible { outline: 3px solid #fff; outline-offset: 2px; }
+.baton[aria-disabled="true"] { opacity: 1; filter: brightness(0.5); cursor: not-allowed; }
+
+.cap {
+  display: grid;
+  place-items: center;
+  width: 26px;
+  height: 26px;
+  border-radius: 50%;
+  background: var(--bell);
+  box-shadow: 0 0 0 1.5px #4a2f14;
+  font-size: 15px;
+}
+
+@container (max-width: 560px) {
+  .keyboard { padding-block: 8px 12px; }
+  .column { gap: 9px; }
+  .baton { flex-direction: column; gap: 2px; height: 42px; font-size: 15px; }
+  .cap { width: 17px; height: 17px; font-size: 11px; }
+}

@@ -1,0 +1,27 @@
+// The levers, in a column for each bell.
+import ../drum { Lever }
+import ../session
+import ../wording
+
+pub view Keyboard() {
+  <div class="keyboard" role="group" aria-label="Levers">
+    for bell in session.song.puzzle.bells() {
+      <div class="column" style.--bell={bell.color}>
+        for lever in session.song.puzzle.levers_of(bell) key lever.turn { <Baton lever={lever}/> }
+      </div>
+    }
+  </div>
+}
+
+// A locked lever isn't `disabled`, since that would take the focus from it.
+view Baton(lever: Lever) {
+  <button
+    class="plain baton"
+    aria-label={wording.lever_name(lever)}
+    aria-disabled={session.verdict is not :unfinished(_)}
+    on.click={session.strike(lever)}
+  >
+    <span class="cap">{lever.bell.mark}</span>
+    <span class="turn">"+{lever.turn}"</span>
+  </button>
+}

@@ -1,0 +1,50 @@
+main { display: grid; grid-template-columns: minmax(0, 1fr); gap: 12px; }
+
+.sheet, .controls {
+  border: 1px solid #ffffff1c;
+  border-radius: 14px;
+  background: #12152ee0;
+}
+
+.sheet { display: grid; gap: 12px; padding: 12px 20px 10px; }
+
+header { display: flex; align-items: center; gap: 24px; }
+hgroup { flex: 1; min-width: 0; }
+h2 { margin: 0; font: 400 26px / 1.2 var(--font-heading); overflow-wrap: anywhere; }
+hgroup p { margin: 0; color: var(--faint); }
+
+.tally { display: flex; gap: 20px; margin: 0; text-align: center; }
+dt { color: var(--faint); font-size: 11px; letter-spacing: 0.1em; text-transform: uppercase; }
+dd { margin: 0; color: var(--brass); font: 700 24px / 1.1 var(--font-sans); }
+
+.machine { display: flex; align-items: center; justify-content: center; gap: 28px; }
+.tower { flex: 1; container-type: inline-size; }
+
+.controls {
+  position: sticky;
+  bottom: 6px;
+  display: flex;
+  flex-wrap: wrap;
+  align-items: center;
+  gap: 6px 14px;
+  padding: 10px 12px 10px 20px;
+}
+
+.controls p { flex: 1 1 16rem; margin: 0; font-size: 17px; }
+.controls.astray { border-color: var(--alarm); background: #3a1420f0; }
+.controls.solved { border-color: var(--brass); background: #33270ff0; }
+.buttons { display: flex; flex-wrap: wrap; justify-content: center; gap: 6px; }
+
+@media (max-width: 760px) {
+  main { gap: 8px; }
+  .sheet { gap: 8px; padding: 8px 10px; }
+  header { gap: 10px; }
+  h2 { font-size: 19px; }
+  hgroup p { font-size: 12px; line-height: 1.3; }
+  .tally { gap: 10px; }
+  dd { font-size: 19px; }
+  .machine { flex-direction: column; gap: 4px; }
+  .tower { flex: none; width: 100%; }
+  .controls { justify-content: center; padding: 6px 8px; text-align: center; }
+  .controls p { font-size: 14px; }
+}

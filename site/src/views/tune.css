@@ -1,0 +1,78 @@
+.tune {
+  --bead: 38px;
+  --rise: 40px;
+  --foot: 24px;
+  display: flex;
+  flex-wrap: wrap;
+  justify-content: center;
+  row-gap: 6px;
+  margin: 0;
+  padding: 0;
+  list-style: none;
+}
+
+.tune.long { --bead: 26px; --rise: 52px; }
+
+li {
+  position: relative;
+  flex: 1 0 var(--bead);
+  max-width: calc(var(--bead) * 1.6);
+  height: calc(var(--bead) + var(--rise) + var(--foot));
+  margin: 0;
+  /* The lines of a stave. */
+  background: repeating-linear-gradient(#ffffff14 0 1px, transparent 1px 24.6%) top / 100% calc(100% - var(--foot)) no-repeat;
+}
+
+.bead, small, .double-bar { position: absolute; left: 50%; translate: -50%; }
+
+.bead {
+  bottom: calc(var(--foot) + var(--height) * var(--rise));
+  display: grid;
+  place-items: center;
+  width: var(--bead);
+  height: var(--bead);
+  border: 2px solid var(--bell);
+  border-radius: 50%;
+  background: var(--night);
+  color: var(--bell);
+  font: 700 calc(var(--bead) * 0.54) / 1 var(--font-sans);
+  transition: background 0.15s, scale 0.15s, box-shadow 0.15s;
+}
+
+.rung:not(.wrong) .bead { background: var(--bell); color: var(--ink); }
+.wrong .bead { opacity: 0.55; }
+
+[aria-current] .bead {
+  z-index: 1;
+  scale: 1.12;
+  box-shadow: 0 0 0 2px var(--night), 0 0 0 4px #fff, 0 0 16px 4px var(--bell);
+}
+
+.double-bar {
+  top: 0;
+  bottom: var(--foot);
+  width: 9px;
+  border: solid #ffffff55;
+  border-width: 0 4px 0 1px;
+}
+
+small {
+  bottom: 0;
+  min-width: 20px;
+  border-radius: 4px;
+  font: 700 12px / 17px var(--font-sans);
+  text-align: center;
+  white-space: nowrap;
+}
+
+.struck { background: var(--oak); color: var(--ink); }
+.stray { padding: 0 2px; background: var(--alarm); color: #fff; }
+.stray::before { content: "×"; }
+
+@media (max-width: 760px) {
+  .tune { --bead: 26px; --rise: 18px; --foot: 20px; }
+  .tune.long { --bead: 21px; --rise: 10px; --foot: 15px; row-gap: 3px; }
+  .tune.long li { flex-grow: 0; }
+  .tune.long small { font-size: 10px; line-height: 13px; }
+  li { flex: 0 0 calc(var(--bead) * 1.4); }
+}

@@ -1,0 +1,38 @@
+// The tune, as a row of beads that rise and fall with its pitch and fill in as they ring.
+import ../score { Place }
+
+// `current` is the place to point at.
+pub view Tune(places: [Place], current: Size?) {
+  pitches = places.filter_map(place => place.wanted?.semitones)
+  lowest = pitches.min() else 0
+  span = max(7, (pitches.max() else 0) - lowest)
+
+  <ol class="tune" class.long={places.size > 18} aria-label="The tune">
+    for i, place in places key i {
+      height = place.wanted.map(bell => F64(bell.semitones - lowest) / F64(span)) else 0.0
+      <Slot place={place} height={height} is_current={current == i}/>
+    }
+  </ol>
+}
+
+view Slot(place: Place, height: F64, is_current: Bool) {
+  <li
+    class.rung={place.sounded is not none}
+    class.wrong={place.is_wrong()}
+    aria-current={if is_current { "step" }}
+    style.--height={height}
+  >
+    if place.wanted is some(bell) {
+      <span class="bead" style.--bell={bell.color}>{bell.mark}</span>
+    } else {
+      <span class="double-bar"></span>
+    }
+    if place.sounded is some(sounded) {
+      if place.is_wrong() {
+        <small class="stray">{sounded.bell.mark}</small>
+      } else if sounded.strike is some(number) {
+        <small class="struck">{number}</small>
+      }
+    }
+  </li>
+}

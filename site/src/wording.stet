@@ -1,0 +1,28 @@
+// The sentences that tell the player how things stand.
+import ./drum { Lever, bells_of }
+import ./game { Game }
+
+pub fn lever_name(lever: Lever) -> Text {
+  "Strike {lever.bell.spoken}, {lever.turn.with_noun("notch", "notches")}"
+}
+
+pub fn strike_count(count: Int) -> Text { count.with_noun("strike", "strikes") }
+
+pub fn standing(game: Game, par: Int) -> Text {
+  tune = game.puzzle.tune
+  match game.verdict() {
+    :unfinished(0) => "The tune begins on {tune[0].bell.spoken}. Strike one of its levers."
+    :unfinished(rung) => "{rung} of {tune.size} notes. The next is {tune[rung].bell.spoken}."
+    :astray(place) => "{mistake(game, place)} Undo that strike."
+    :solved if game.strikes.size == par =>
+      "Par! Nobody can ring it in fewer than {strike_count(par)}."
+    :solved => "Rung in {strike_count(game.strikes.size)}. It can be done in {par}."
+  }
+}
+
+fn mistake(game: Game, place: Size) -> Text {
+  rung = bells_of(game.steps)[place].spoken
+  note =
+    game.puzzle.tune.get(place) else return "The tune was over, but the drum rang on with {rung}."
+  "Note {place + 1} should be {note.bell.spoken}, but {rung} rang."
+}
