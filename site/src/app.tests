@@ -1,4 +1,4 @@
-import test_tabs { css, open_tab, wait }
+import test_tabs { BrowserTab, css, open_tab, wait }
 import ./player { marks, status, strike, tally }
 
 with test_tabs
@@ -50,4 +50,29 @@ test "a note after the end spoils the tune" {
   wait(5s)
   expect status(tab) == "The tune was over, but the drum rang on with D. Undo that strike."
   expect marks(tab, ".tune li:nth-child(7) .stray") == "D"
+}
+
+fn drum_label(tab: BrowserTab) -> Text { tab.name_of(css(".wheel")) }
+
+test "the drum turns a notch at a time, and the tune fills in as its pins pass" {
+  tab = open_tab("/")
+  expect marks(tab, ".pin-mark") == "D C" and marks(tab, ".dial-number") == "1 2 3 4 5 6 7 8"
+  strike(tab, "E3")
+  expect marks(tab, ".rung .bead") == "E"
+  wait(300ms)
+  expect marks(tab, ".rung .bead") == "E D"
+  expect drum_label(tab).ends_with(": bare, C, bare, bare, bare, bare, bare, D")
+  wait(1s)
+  expect drum_label(tab).ends_with(": bare, bare, bare, bare, bare, D, bare, C")
+  expect tab.attribute(css(".rim"), "style")?.contains("-135") == true
+}
+
+test "undoing a strike while it plays winds the drum back" {
+  tab = open_tab("/")
+  strike(tab, "E8")
+  wait(300ms)
+  tab.click("Undo")
+  wait(5s)
+  expect marks(tab, ".rung .bead") == ""
+  expect drum_label(tab).ends_with(": D, bare, C, bare, bare, bare, bare, bare")
 }

@@ -21,6 +21,8 @@ pub fn Game.verdict(self) -> Verdict { @puzzle.judge(@strikes) }
 
 pub fn Game.played_steps(self) -> [Step] { @steps[..@played] }
 
+pub fn Game.notches_passed(self) -> Size { @played_steps().count(step => step is :notch(_)) }
+
 // The levers lock after a wrong note, and at the end of the tune.
 pub fn Game.strike(edit self, lever: Lever) -> Bool {
   claim result == (@puzzle.levers.has(lever) and old @verdict() is :unfinished(_))

@@ -3,6 +3,7 @@ import ./drum { Lever }
 import ./game { Game }
 import ./par { best_solution }
 import ./songbook { songs }
+import ./timing { pause_after_step }
 
 pub var song = songs[0]
 pub var game = Game(songs[0].puzzle)
@@ -12,8 +13,20 @@ pub live par =
 
 pub live verdict = @game.verdict()
 
-pub fn strike(lever: Lever) { _ = @game.strike(lever) }
+pub fn strike(lever: Lever) {
+  if @game.strike(lever) { run_machine() }
+}
 
 pub fn undo() { @game.take_back() }
 
 pub fn start_over() { @game = Game(@song.puzzle) }
+
+// Only one of these runs, so a strike that comes early waits for those before it.
+action run_machine() {
+  skip if running
+
+  while @game.play_step() is not none {
+    if @game.played == @game.steps.size { return }
+    await sleep(pause_after_step(@game, :brisk))
+  }
+}

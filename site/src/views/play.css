@@ -18,6 +18,7 @@ dt { color: var(--faint); font-size: 11px; letter-spacing: 0.1em; text-transform
 dd { margin: 0; color: var(--brass); font: 700 24px / 1.1 var(--font-sans); }
 
 .machine { display: flex; align-items: center; justify-content: center; gap: 28px; }
+.drum-case { flex: none; width: min(37%, 410px); }
 .tower { flex: 1; container-type: inline-size; }
 
 .controls {
@@ -44,6 +45,7 @@ dd { margin: 0; color: var(--brass); font: 700 24px / 1.1 var(--font-sans); }
   .tally { gap: 10px; }
   dd { font-size: 19px; }
   .machine { flex-direction: column; gap: 4px; }
+  .drum-case { width: clamp(230px, 100dvh - 560px, 340px); }
   .tower { flex: none; width: 100%; }
   .controls { justify-content: center; padding: 6px 8px; text-align: center; }
   .controls p { font-size: 14px; }

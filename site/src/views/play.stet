@@ -5,17 +5,21 @@ import ../session
 import ../wording
 import ./keyboard { Keyboard }
 import ./tune { Tune }
+import ./wheel { Wheel }
 
 pub view Play() {
   <main>
     <section class="sheet">
       <Heading/>
       <Tune
-        places={score.places(session.song.puzzle.tune, session.game.steps)}
+        places={score.places(session.song.puzzle.tune, session.game.played_steps())}
         current={if session.verdict is :unfinished(rung) { some(rung) } else { none }}
       />
     </section>
     <div class="machine">
+      <div class="drum-case">
+        <Wheel drum={session.song.puzzle.drum} passed={session.game.notches_passed()}/>
+      </div>
       <div class="tower"><Keyboard/></div>
     </div>
     <Controls/>
