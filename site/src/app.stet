@@ -1,9 +1,28 @@
 // The Impatient Carillon: play a bell tune in few strikes, by letting a pinned drum ring the rest.
+import icons { Icon }
+import ./ringing
+import ./speaker { Speaker, WebAudio }
 import ./views/play { Play }
+
+with Speaker = WebAudio {}
 
 view Page() {
   <div class="page dark">
-    <header class="masthead"><h1>"The Impatient Carillon"</h1></header>
+    <Masthead/>
     <Play/>
   </div>
+}
+
+view Masthead() {
+  <header class="masthead">
+    <h1>"The Impatient Carillon"</h1>
+    <button
+      class="ghost icon"
+      aria-label="Mute"
+      aria-pressed={ringing.is_muted}
+      on.click={ringing.toggle_mute()}
+    >
+      <Icon name={if ringing.is_muted { icons.volume_x } else { icons.volume_2 }}/>
+    </button>
+  </header>
 }

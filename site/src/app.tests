@@ -1,7 +1,8 @@
 import test_tabs { BrowserTab, css, open_tab, wait }
-import ./player { marks, status, strike, tally }
+import ./player { Ear, marks, status, strike, tally }
+import ./speaker { Speaker }
 
-with test_tabs
+with test_tabs, Speaker = Ear {}
 
 test "the first screen has the first tune, its levers and its par" {
   tab = open_tab("/")

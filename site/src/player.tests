@@ -1,6 +1,8 @@
 // What the page tests share: the things that a player does, and the things that they read.
 import test_tabs { BrowserTab, css, wait }
 import ./samples { strikes_of }
+import ./bell { Bell }
+import ./speaker { Speaker }
 import ./wording
 
 // Strikes levers that are written as in "E3 D1", without waiting for the machine.
@@ -13,3 +15,15 @@ pub fn status(tab: BrowserTab) -> Text { tab.texts(css(".controls [role=status]"
 pub fn tally(tab: BrowserTab) -> List<Text> { tab.texts(css(".tally dd")) }
 
 pub fn marks(tab: BrowserTab, selector: Str) -> Text { tab.texts(css(selector)).join(" ") }
+
+pub data Ear {}
+
+pub Ear is Speaker {
+  fn ring(self, _bell: Bell) {}
+  fn click(self) {}
+}
+
+// Every bell that has sounded since the test began.
+pub fn heard() -> Text {
+  Speaker.ring.calls.map(call => call.args.bell.letter).join("")
+}

@@ -2,6 +2,7 @@
 import ./drum { Lever }
 import ./game { Game }
 import ./par { best_solution }
+import ./ringing
 import ./songbook { songs }
 import ./timing { pause_after_step }
 
@@ -25,7 +26,8 @@ pub fn start_over() { @game = Game(@song.puzzle) }
 action run_machine() {
   skip if running
 
-  while @game.play_step() is not none {
+  while @game.play_step() is some(step) {
+    ringing.sound(step)
     if @game.played == @game.steps.size { return }
     await sleep(pause_after_step(@game, :brisk))
   }

@@ -1,0 +1,23 @@
+// Every sound goes through here, so that the bells that swing are the ones that are heard.
+import storage
+import ./bell { Bell }
+import ./drum { Step }
+import ./speaker { Speaker }
+
+// How many times each bell has rung. A new count starts a new swing.
+pub var strokes = Map<Bell, Int>()
+
+live saved_mute = storage.slot("carillon-muted", false)
+pub live is_muted = @saved_mute.value
+
+pub fn toggle_mute() { @saved_mute.set(not @is_muted) }
+
+pub fn ring(bell: Bell) {
+  @strokes.get_or_insert(bell, 0) += 1
+  if not @is_muted { Speaker.ring(bell) }
+}
+
+pub fn sound(step: Step) {
+  if step is :notch(_) and not @is_muted { Speaker.click() }
+  if step.bell() is some(bell) { ring(bell) }
+}
