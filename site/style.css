@@ -21,7 +21,7 @@ body {
   background: linear-gradient(#0b0e26, #1e2250 45%, #4a3566 78%, #a55f5e) fixed #0b0e26;
 }
 
-.page { max-width: 1180px; margin: 0 auto; padding: 0 20px 10px; background: none; outline: none; }
+.page { isolation: isolate; max-width: 1180px; margin: 0 auto; padding: 0 20px 10px; background: none; outline: none; }
 .masthead { display: flex; align-items: center; gap: 2px; min-height: 54px; }
 
 h1 {

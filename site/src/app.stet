@@ -1,13 +1,19 @@
 // The Impatient Carillon: play a bell tune in few strikes, by letting a pinned drum ring the rest.
 import icons { Icon }
 import ./ringing
+import ./score
+import ./session
 import ./speaker { Speaker, WebAudio }
+import ./views/belfry { BronzePaint }
 import ./views/play { Play }
+import ./views/town { Town }
 
 with Speaker = WebAudio {}
 
 view Page() {
   <div class="page dark">
+    <BronzePaint/>
+    <Town share_rung={score.share_rung(session.places)}/>
     <Masthead/>
     <Play/>
   </div>

@@ -77,3 +77,13 @@ test "undoing a strike while it plays winds the drum back" {
   expect marks(tab, ".rung .bead") == ""
   expect drum_label(tab).ends_with(": D, bare, C, bare, bare, bare, bare, bare")
 }
+
+test "the whole town wakes for the whole tune" {
+  tab = open_tab("/")
+  strike(tab, "E3")
+  wait(2s)
+  expect tab.count(css(".town .lit")) < tab.count(css(".town rect"))
+  strike(tab, "E3 D1 C1")
+  wait(30s)
+  expect tab.count(css(".town .lit")) == tab.count(css(".town rect"))
+}

@@ -1,4 +1,4 @@
-import test_tabs { open_tab, wait }
+import test_tabs { css, open_tab, wait }
 import ./player { Ear, heard, marks, strike }
 
 with test_tabs, Speaker = Ear {}
@@ -39,4 +39,12 @@ test "a muted page plays in silence, even after a reload" {
   tab.click("Mute")
   strike(tab, "E3")
   expect heard() == "E"
+}
+
+test "the bells that swing are the ones that have sounded" {
+  tab = open_tab("/")
+  expect tab.count(css(".bell")) == 3 and tab.count(css(".swinging")) == 0
+  strike(tab, "E8")
+  wait(300ms)
+  expect marks(tab, ".swinging text") == "D E"
 }

@@ -18,6 +18,11 @@ pub fn places(tune: [Note], steps: [Step]) -> List<Place> {
   List.filled_by(tune.size + 1, i => Place { wanted: tune.get(i)?.bell, sounded: notes.get(i) })
 }
 
+pub fn share_rung(all_places: [Place]) -> F64 {
+  rung = all_places.count(place => place.sounded is not none and not place.is_wrong())
+  F64(rung) / F64(all_places.count(place => place.wanted is not none))
+}
+
 fn sounded_notes(steps: [Step]) -> List<Sounded> {
   var notes = List<Sounded>(), strikes = 0
   for step in steps {

@@ -3,6 +3,7 @@ import ./drum { Lever }
 import ./game { Game }
 import ./par { best_solution }
 import ./ringing
+import ./score
 import ./songbook { songs }
 import ./timing { pause_after_step }
 
@@ -13,6 +14,7 @@ pub live par =
   best_solution(@song.puzzle)?.size else panic("only a song that can be solved is opened")
 
 pub live verdict = @game.verdict()
+pub live places = score.places(@song.puzzle.tune, @game.played_steps())
 
 pub fn strike(lever: Lever) {
   if @game.strike(lever) { run_machine() }

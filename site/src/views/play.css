@@ -19,7 +19,7 @@ dd { margin: 0; color: var(--brass); font: 700 24px / 1.1 var(--font-sans); }
 
 .machine { display: flex; align-items: center; justify-content: center; gap: 28px; }
 .drum-case { flex: none; width: min(37%, 410px); }
-.tower { flex: 1; container-type: inline-size; }
+.tower { display: flex; flex: 1; flex-direction: column; align-self: stretch; container-type: inline-size; }
 
 .controls {
   position: sticky;

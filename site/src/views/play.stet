@@ -1,8 +1,8 @@
 // The screen on which a song is played.
 import icons { Icon }
-import ../score
 import ../session
 import ../wording
+import ./belfry { Belfry }
 import ./keyboard { Keyboard }
 import ./tune { Tune }
 import ./wheel { Wheel }
@@ -12,7 +12,7 @@ pub view Play() {
     <section class="sheet">
       <Heading/>
       <Tune
-        places={score.places(session.song.puzzle.tune, session.game.played_steps())}
+        places={session.places}
         current={if session.verdict is :unfinished(rung) { some(rung) } else { none }}
       />
     </section>
@@ -20,7 +20,10 @@ pub view Play() {
       <div class="drum-case">
         <Wheel drum={session.song.puzzle.drum} passed={session.game.notches_passed()}/>
       </div>
-      <div class="tower"><Keyboard/></div>
+      <div class="tower">
+        <Belfry bells={session.song.puzzle.bells()}/>
+        <Keyboard/>
+      </div>
     </div>
     <Controls/>
   </main>
