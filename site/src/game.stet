@@ -23,6 +23,13 @@ pub fn Game.played_steps(self) -> [Step] { @steps[..@played] }
 
 pub fn Game.notches_passed(self) -> Size { @played_steps().count(step => step is :notch(_)) }
 
+// The lever whose turn the drum is in the middle of.
+pub fn Game.lever_down(self) -> Lever? {
+  if @steps.get(@played) is not some(:notch(_)) { return none }
+  :strike(lever) = try @played_steps().last_where(step => step is :strike(_)) else return none
+  lever
+}
+
 // The levers lock after a wrong note, and at the end of the tune.
 pub fn Game.strike(edit self, lever: Lever) -> Bool {
   claim result == (@puzzle.levers.has(lever) and old @verdict() is :unfinished(_))
@@ -43,6 +50,8 @@ pub fn Game.take_back(edit self) {
   @steps = @puzzle.drum.perform(@strikes)
   @played = min(@played, @steps.size)
 }
+
+pub fn Game.rewound(self) -> Game { Game { ..self, played: 0 } }
 
 // Hands out each step once, in order, and returns none when the machine has caught up.
 pub fn Game.play_step(edit self) -> Step? {

@@ -2,10 +2,15 @@
 import storage
 import ./bell { Bell }
 import ./drum { Step }
+import ./puzzle { Note }
 import ./speaker { Speaker }
+import ./timing { Tempo }
 
 // How many times each bell has rung. A new count starts a new swing.
 pub var strokes = Map<Bell, Int>()
+
+var last_recited: Size = 0
+pub live recital_place = if recite.running { some(@last_recited) } else { none }
 
 live saved_mute = storage.slot("carillon-muted", false)
 pub live is_muted = @saved_mute.value
@@ -21,3 +26,16 @@ pub fn sound(step: Step) {
   if step is :notch(_) and not @is_muted { Speaker.click() }
   if step.bell() is some(bell) { ring(bell) }
 }
+
+// Plays a tune as it's written, without the levers or the drum.
+pub action recite(tune: List<Note>) {
+  restart if running
+
+  for place, note in tune {
+    @last_recited = place
+    ring(note.bell)
+    await sleep(Tempo.stately.half_beat * note.length)
+  }
+}
+
+pub fn stop_reciting() { recite.stop() }

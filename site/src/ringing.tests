@@ -1,4 +1,4 @@
-import test_tabs { css, open_tab, wait }
+import test_tabs { becomes_true, css, open_tab, wait }
 import ./player { Ear, heard, marks, strike }
 
 with test_tabs, Speaker = Ear {}
@@ -47,4 +47,59 @@ test "the bells that swing are the ones that have sounded" {
   strike(tab, "E8")
   wait(300ms)
   expect marks(tab, ".swinging text") == "D E"
+}
+
+test "Listen plays the tune in its rhythm, and strikes nothing" {
+  tab = open_tab("/")
+  tab.click("Listen")
+  wait(1700ms)
+  expect heard() == "EDC" and marks(tab, ".tune [aria-current] .bead") == "C"
+  wait(100ms)
+  expect heard() == "EDCE"
+  wait(10s)
+  expect heard() == "EDCEDC" and tab.is_visible("Listen")
+  expect tab.is_disabled("Undo")
+}
+
+test "Stop or a strike cuts the listening short" {
+  tab = open_tab("/")
+  tab.click("Listen")
+  wait(500ms)
+  tab.click("Stop")
+  wait(10s)
+  expect heard() == "ED"
+  tab.click("Listen")
+  strike(tab, "E3")
+  wait(10s)
+  expect heard() == "ED" + "E" + "EDC"
+}
+
+test "Listen waits for the drum to stop" {
+  tab = open_tab("/")
+  strike(tab, "E8")
+  tab.click("Listen")
+  wait(10s)
+  expect heard() == "EDC" + "EDCEDC"
+}
+
+test "the finished tune rings out once by itself, with its levers moving, and again when asked" {
+  tab = open_tab("/")
+  strike(tab, "E8 E3")
+  expect becomes_true(10s, () => heard() == "EDCEDC" + "E")
+  expect marks(tab, ".down .turn") == "+8" and marks(tab, ".rung .bead") == "E"
+  wait(30s)
+  expect heard() == "EDCEDC".repeat(2) and marks(tab, ".down .turn") == ""
+  tab.click("Ring again")
+  wait(30s)
+  expect heard() == "EDCEDC".repeat(3)
+}
+
+test "undoing in the middle of the peal stops it, and goes back to the game" {
+  tab = open_tab("/")
+  strike(tab, "E8 E3")
+  expect becomes_true(10s, () => heard() == "EDCEDC" + "E")
+  tab.click("Undo")
+  wait(30s)
+  expect heard() == "EDCEDC" + "E"
+  expect marks(tab, ".rung .bead") == "E D C" and tab.is_visible("Listen")
 }

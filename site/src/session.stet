@@ -10,19 +10,47 @@ import ./timing { pause_after_step }
 pub var song = songs[0]
 pub var game = Game(songs[0].puzzle)
 
+// The copy of a solved game that the machine is playing through by itself.
+var peal: Game? = none
+
 pub live par =
   best_solution(@song.puzzle)?.size else panic("only a song that can be solved is opened")
 
 pub live verdict = @game.verdict()
-pub live places = score.places(@song.puzzle.tune, @game.played_steps())
+pub live shown = @peal else @game
+pub live places = score.places(@song.puzzle.tune, @shown.played_steps())
+pub live is_pealing = @peal is not none
+pub live is_performing = listen.running or ringing.recital_place is not none or ring_out.running
 
 pub fn strike(lever: Lever) {
-  if @game.strike(lever) { run_machine() }
+  if not @game.strike(lever) { return }
+  hush()
+  run_machine()
+  if @verdict == :solved { ring_out(1400ms) }
 }
 
-pub fn undo() { @game.take_back() }
+pub fn undo() {
+  hush()
+  @game.take_back()
+}
 
-pub fn start_over() { @game = Game(@song.puzzle) }
+pub fn start_over() {
+  hush()
+  run_machine.stop()
+  @game = Game(@song.puzzle)
+}
+
+// Plays the tune, by machine if it has been solved, or stops it if it's playing.
+pub fn toggle_performance() {
+  if @is_performing { hush() } else if @verdict == :solved { ring_out(0s) } else { listen() }
+}
+
+fn hush() {
+  listen.stop()
+  ringing.stop_reciting()
+  ring_out.stop()
+  @peal = none
+}
 
 // Only one of these runs, so a strike that comes early waits for those before it.
 action run_machine() {
@@ -33,4 +61,28 @@ action run_machine() {
     if @game.played == @game.steps.size { return }
     await sleep(pause_after_step(@game, :brisk))
   }
+}
+
+action listen() {
+  skip if running
+
+  await until not run_machine.running
+  ringing.recite(@song.puzzle.tune)
+}
+
+action ring_out(breath: Duration) {
+  restart if running
+
+  await until not run_machine.running
+  await sleep(breath)
+  var replay = @game.rewound()
+  @peal = replay
+  await sleep(400ms)
+  while replay.play_step() is some(step) {
+    @peal = replay
+    if step.bell() is some(bell) { ringing.ring(bell) }
+    await sleep(pause_after_step(replay, :stately))
+  }
+
+  @peal = none
 }

@@ -38,9 +38,10 @@
   transition: translate 0.08s, box-shadow 0.08s, filter 0.2s;
 }
 
-.baton:active { translate: 0 4px; box-shadow: 0 1px 0 #6f4a22, 0 2px 3px #0009; }
+.baton:active, .baton.down { translate: 0 4px; box-shadow: 0 1px 0 #6f4a22, 0 2px 3px #0009; }
 .baton:focus-visible { outline: 3px solid #fff; outline-offset: 2px; }
-.baton[aria-disabled="true"] { opacity: 1; filter: brightness(0.5); cursor: not-allowed; }
+.baton[aria-disabled="true"] { opacity: 1; filter: brightness(0.55); cursor: not-allowed; }
+.baton.down { filter: brightness(1.15); }
 
 .cap {
   display: grid;

@@ -17,6 +17,7 @@ pub view Keyboard() {
 view Baton(lever: Lever) {
   <button
     class="plain baton"
+    class.down={session.shown.lever_down() == lever}
     aria-label={wording.lever_name(lever)}
     aria-disabled={session.verdict is not :unfinished(_)}
     on.click={session.strike(lever)}

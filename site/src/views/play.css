@@ -13,6 +13,8 @@ hgroup { flex: 1; min-width: 0; }
 h2 { margin: 0; font: 400 26px / 1.2 var(--font-heading); overflow-wrap: anywhere; }
 hgroup p { margin: 0; color: var(--faint); }
 
+.listen { flex: none; min-width: 7.5em; }
+
 .tally { display: flex; gap: 20px; margin: 0; text-align: center; }
 dt { color: var(--faint); font-size: 11px; letter-spacing: 0.1em; text-transform: uppercase; }
 dd { margin: 0; color: var(--brass); font: 700 24px / 1.1 var(--font-sans); }

@@ -1,5 +1,6 @@
 // The screen on which a song is played.
 import icons { Icon }
+import ../ringing
 import ../session
 import ../wording
 import ./belfry { Belfry }
@@ -11,14 +12,16 @@ pub view Play() {
   <main>
     <section class="sheet">
       <Heading/>
-      <Tune
-        places={session.places}
-        current={if session.verdict is :unfinished(rung) { some(rung) } else { none }}
-      />
+      <Tune places={session.places} current={ringing.recital_place else next_place()}/>
     </section>
     <div class="machine">
       <div class="drum-case">
-        <Wheel drum={session.song.puzzle.drum} passed={session.game.notches_passed()}/>
+        // The key cuts to the replay and back, where the drum would otherwise spin in silence.
+        <Wheel
+          key={session.is_pealing}
+          drum={session.song.puzzle.drum}
+          passed={session.shown.notches_passed()}
+        />
       </div>
       <div class="tower">
         <Belfry bells={session.song.puzzle.bells()}/>
@@ -29,17 +32,39 @@ pub view Play() {
   </main>
 }
 
+fn next_place() -> Size? {
+  :unfinished(rung) = session.verdict else return none
+  rung
+}
+
 view Heading() {
   <header>
     <hgroup>
       <h2>{session.song.title}</h2>
       <p>{session.song.tip}</p>
     </hgroup>
+    <ListenButton/>
     <dl class="tally">
       <div><dt>"Strikes"</dt><dd>{session.game.strikes.size}</dd></div>
       <div><dt>"Par"</dt><dd>{session.par}</dd></div>
     </dl>
   </header>
+}
+
+view ListenButton() {
+  <button
+    class="listen"
+    class.primary={session.game.strikes.is_empty()}
+    on.click={session.toggle_performance()}
+  >
+    if session.is_performing {
+      <Icon name={icons.square}/>"Stop"
+    } else if session.verdict == :solved {
+      <Icon name={icons.bell_ring}/>"Ring again"
+    } else {
+      <Icon name={icons.play}/>"Listen"
+    }
+  </button>
 }
 
 view Controls() {
