@@ -9,7 +9,7 @@ test "the first screen has the first tune, its levers and its par" {
   expect marks(tab, ".tune .bead") == "E D C E D C"
   expect marks(tab, ".baton .cap") == "C C D D E E"
   expect marks(tab, ".baton .turn") == "+1 +2 +1 +4 +3 +8"
-  expect tally(tab) == ["0", "2"]
+  expect tally(tab) == ["0", "2", "–"]
   expect status(tab) == "The tune begins on E. Strike one of its levers."
   expect tab.is_disabled("Undo") and tab.is_disabled("Start over")
 }

@@ -2,9 +2,10 @@
 import ./drum { Lever }
 import ./game { Game }
 import ./par { best_solution }
+import ./progress
 import ./ringing
 import ./score
-import ./songbook { songs }
+import ./songbook { Song, songs }
 import ./timing { pause_after_step }
 
 pub var song = songs[0]
@@ -22,11 +23,19 @@ pub live places = score.places(@song.puzzle.tune, @shown.played_steps())
 pub live is_pealing = @peal is not none
 pub live is_performing = listen.running or ringing.recital_place is not none or ring_out.running
 
+pub fn open(chosen: Song) {
+  @song = chosen
+  start_over()
+}
+
 pub fn strike(lever: Lever) {
   if not @game.strike(lever) { return }
   hush()
   run_machine()
-  if @verdict == :solved { ring_out(1400ms) }
+  if @verdict == :solved {
+    progress.record(@song.puzzle, @game.strikes.size)
+    ring_out(1400ms)
+  }
 }
 
 pub fn undo() {

@@ -1,7 +1,10 @@
 // The screen on which a song is played.
 import icons { Icon }
+import ../navigation
+import ../progress
 import ../ringing
 import ../session
+import ../songbook { songs }
 import ../wording
 import ./belfry { Belfry }
 import ./keyboard { Keyboard }
@@ -40,13 +43,22 @@ fn next_place() -> Size? {
 view Heading() {
   <header>
     <hgroup>
-      <h2>{session.song.title}</h2>
+      <h2>
+        if navigation.song_number is some(number) { "{number}. " }
+        {session.song.title}
+      </h2>
       <p>{session.song.tip}</p>
     </hgroup>
     <ListenButton/>
     <dl class="tally">
       <div><dt>"Strikes"</dt><dd>{session.game.strikes.size}</dd></div>
       <div><dt>"Par"</dt><dd>{session.par}</dd></div>
+      <div>
+        <dt>"Best"</dt>
+        <dd>
+          if progress.best(session.song.puzzle) is some(best) { {best} } else { "–" }
+        </dd>
+      </div>
     </dl>
   </header>
 }
@@ -80,6 +92,13 @@ view Controls() {
       <button disabled={is_fresh} on.click={session.start_over()}>
         <Icon name={icons.rotate_ccw}/>"Start over"
       </button>
+      if session.verdict == :solved
+          and navigation.song_number is some(number)
+          and number < songs.size {
+        <a class="button primary" href="#{number + 1}">
+          "Next tune"<Icon name={icons.arrow_right}/>
+        </a>
+      }
     </div>
   </footer>
 }

@@ -1,0 +1,38 @@
+// What follows the # in a song's address. A song from the songbook goes by its number. Any other is
+// written out in full, as "tune/drum/levers/title", so that a link needs no server.
+import ./notation { Written }
+import ./par { best_solution }
+import ./puzzle { Puzzle }
+import ./songbook { Song, songs }
+
+pub const longest_title = 40
+
+pub fn code_of(puzzle: Puzzle) -> Text {
+  written = notation.write(puzzle)
+  "{written.tune}/{written.drum}/{written.levers}"
+}
+
+// Returns none if the address is damaged, or its puzzle can't be solved.
+pub fn song_at(fragment: Str) -> Song? {
+  song = if fragment.to_int() is some(number) {
+    if not (1 <= number <= songs.size) { return none }
+    songs[number - 1]
+  } else {
+    try written_song(fragment)
+  }
+
+  if best_solution(song.puzzle) is none { return none }
+  song
+}
+
+fn written_song(fragment: Str) -> Song? {
+  parts = fragment.split('/').list()
+  [tune, drum, levers, ..] = parts else return none
+  puzzle = try notation.parse(Written { tune, drum, levers })
+  title = parts[3..].join("/").trim().first_chars(longest_title)
+  Song {
+    title: if title.is_empty() { "A Tune of Your Own" } else { title },
+    tip: "This one was pinned in the workshop. Send a friend its link, and see who finds par.",
+    puzzle,
+  }
+}

@@ -1,0 +1,74 @@
+import test_tabs { css, open_tab, wait }
+import ./par { best_solution }
+import ./player { Ear, heard, marks, status, strike, tally }
+import ./speaker { Speaker }
+import ./wording
+
+with test_tabs, Speaker = Ear {}
+
+test "the whole songbook can be played at par, one tune after another" {
+  set_time_limit(120s)
+  tab = open_tab("/")
+  for index, song in songs {
+    if index > 0 { tab.click("Next tune") }
+    expect marks(tab, "h2") == "{index + 1}. {song.title}"
+    earlier = heard()
+    for lever in best_solution(song.puzzle) else [] { tab.click(wording.lever_name(lever)) }
+
+    wait(60s)
+    expect status(tab).starts_with("Par!")
+    expect heard() == earlier + song.puzzle.tune.map(note => note.bell.letter).join("").repeat(2)
+  }
+
+  expect not tab.is_visible("Next tune")
+  tab.click("Songbook")
+  expect tab.is_visible("12 of 12 rung at par")
+}
+
+test "the best result is kept, and a worse or a spoiled one doesn't replace it" {
+  tab = open_tab("/")
+  strike(tab, "E3 E3 D1 C2")
+  expect tally(tab) == ["4", "2", "–"]
+  for (strikes, best) in [("E3 E3 D1 C1", "4"), ("E8 E8", "2"), ("E3 E3 D1 C1", "2")] {
+    tab.reload()
+    strike(tab, strikes)
+    expect tally(tab)[2] == best
+  }
+}
+
+test "the songbook shows each result, and opens a song" {
+  tab = open_tab("/")
+  strike(tab, "E3 E3 D1 C1")
+  tab.click("Songbook")
+  expect tab.is_visible("0 of 12 rung at par") and marks(tab, ".result") == "Best 4"
+  expect tab.texts(css(".size"))[2] == "16 notes, par 6"
+  tab.click(css(".contents li:nth-child(3) a"))
+  expect marks(tab, "h2") == "3. Westminster Quarters" and tally(tab) == ["0", "6", "–"]
+  tab.back()
+  expect marks(tab, "h2") == "1. Hot Cross Buns"
+}
+
+test "coming back opens the first song that hasn't been rung" {
+  strike(open_tab("/"), "E8 E8")
+  expect marks(open_tab("/"), "h2") == "2. Three Blind Mice"
+}
+
+test "leaving a song silences it" {
+  tab = open_tab("/")
+  strike(tab, "E8 E8")
+  tab.click("Next tune")
+  wait(30s)
+  expect heard() == "E"
+}
+
+test "a link brings its own puzzle, whose par is searched for" {
+  tab = open_tab("/#E1C1C1D1E1/.CD.ED/E2E1C1C4/For%20Ana")
+  expect marks(tab, "h2") == "For Ana" and tally(tab) == ["0", "2", "–"]
+  expect marks(tab, ".toast") == ""
+}
+
+test "a broken link says so" {
+  tab = open_tab(each("/#99", "/#C2/D/C1"))
+  expect tab.has_text(css(".toast"), "That link has no tune that can be played")
+  expect marks(tab, "h2") == "1. Hot Cross Buns"
+}
