@@ -87,3 +87,27 @@ test "the whole town wakes for the whole tune" {
   wait(30s)
   expect tab.count(css(".town .lit")) == tab.count(css(".town rect"))
 }
+
+test "pointing at a lever shows its notches and its notes, and which of them would clash" {
+  tab = open_tab("/#3")
+  strike(tab, "C1")
+  wait(2s)
+  expect marks(tab, ".foreseen") == ""
+  tab.hover("Strike E, 4 notches")
+  expect marks(tab, ".foreseen") == "E D g" and marks(tab, ".clash") == ""
+  expect marks(tab, ".swept") == "1 2 3 4"
+    and tab.attribute(css(".sweep"), "stroke-dasharray") == "4 12"
+  tab.focus("Strike low G, 5 notches")
+  expect marks(tab, ".foreseen") == "g D g D" and marks(tab, ".clash") == "g D"
+  tab.focus("Undo")
+  expect marks(tab, ".foreseen") == "" and marks(tab, ".swept") == ""
+}
+
+test "a preview waits for the drum to stop" {
+  tab = open_tab("/")
+  strike(tab, "E8")
+  tab.hover("Strike E, 3 notches")
+  expect marks(tab, ".foreseen") == ""
+  wait(2s)
+  expect marks(tab, ".foreseen") == "E D C"
+}

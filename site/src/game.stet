@@ -1,6 +1,7 @@
 // One attempt at a puzzle. A strike counts at once, but the machine takes time to play it, so a
 // quick player gets ahead of the bells. `played` says how far the machine has got.
-import ./drum { Lever, Step }
+import ./bell { Bell }
+import ./drum { Lever, Step, bells_of }
 import ./par { is_playable }
 import ./puzzle { Puzzle, Verdict }
 
@@ -22,6 +23,11 @@ pub fn Game.verdict(self) -> Verdict { @puzzle.judge(@strikes) }
 pub fn Game.played_steps(self) -> [Step] { @steps[..@played] }
 
 pub fn Game.notches_passed(self) -> Size { @played_steps().count(step => step is :notch(_)) }
+
+// The notes that a lever would ring if it were struck next.
+pub fn Game.phrase_of(self, lever: Lever) -> List<Bell> {
+  bells_of(@puzzle.drum.perform(@strikes + [lever])[@steps.size..])
+}
 
 // The lever whose turn the drum is in the middle of.
 pub fn Game.lever_down(self) -> Lever? {

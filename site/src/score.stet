@@ -6,16 +6,21 @@ import ./puzzle { Note }
 // `strike` is the number of the strike, from 1, or none for a note that a pin rang.
 pub data Sounded { bell: Bell, strike: Int? }
 
-// `wanted` is none for a note that rang after the tune's end.
-pub data Place { wanted: Bell?, sounded: Sounded? }
+// `wanted` is none after the tune's end. `foreseen` is what would ring here, if the lever that the
+// player is thinking about were struck.
+pub data Place { wanted: Bell?, sounded: Sounded?, foreseen: Bell? }
 
 pub fn Place.is_wrong(self) -> Bool { @sounded is some(sounded) and @wanted != sounded.bell }
 
 // There's always one place past the end of the tune, so that the score keeps its size when a note
 // too many rings.
-pub fn places(tune: [Note], steps: [Step]) -> List<Place> {
+pub fn places(tune: [Note], steps: [Step], phrase: [Bell]) -> List<Place> {
   notes = sounded_notes(steps)
-  List.filled_by(tune.size + 1, i => Place { wanted: tune.get(i)?.bell, sounded: notes.get(i) })
+  List.filled_by(tune.size + 1, i => Place {
+    wanted: tune.get(i)?.bell,
+    sounded: notes.get(i),
+    foreseen: phrase.get(i - notes.size),
+  })
 }
 
 pub fn share_rung(all_places: [Place]) -> F64 {

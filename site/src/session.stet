@@ -14,22 +14,45 @@ pub var game = Game(songs[0].puzzle)
 // The copy of a solved game that the machine is playing through by itself.
 var peal: Game? = none
 
+// The lever that has the pointer or the focus.
+var touched: Lever? = none
+
 pub live par =
   best_solution(@song.puzzle)?.size else panic("only a song that can be solved is opened")
 
 pub live verdict = @game.verdict()
 pub live shown = @peal else @game
-pub live places = score.places(@song.puzzle.tune, @shown.played_steps())
 pub live is_pealing = @peal is not none
 pub live is_performing = listen.running or ringing.recital_place is not none or ring_out.running
 
+// A preview waits for the drum to stop, since it's counted from where the drum is drawn.
+pub live previewed = if @verdict is :unfinished(_) and not run_machine.running {
+  @touched
+} else {
+  none
+}
+
+pub live places = score.places(
+  @song.puzzle.tune,
+  @shown.played_steps(),
+  @previewed.map(lever => @game.phrase_of(lever)) else [],
+)
+
+pub fn touch(lever: Lever) { @touched = lever }
+
+pub fn let_go(lever: Lever) {
+  if @touched == lever { @touched = none }
+}
+
 pub fn open(chosen: Song) {
   @song = chosen
+  @touched = none
   start_over()
 }
 
 pub fn strike(lever: Lever) {
   if not @game.strike(lever) { return }
+  @touched = none
   hush()
   run_machine()
   if @verdict == :solved {

@@ -21,6 +21,10 @@ view Baton(lever: Lever) {
     aria-label={wording.lever_name(lever)}
     aria-disabled={session.verdict is not :unfinished(_)}
     on.click={session.strike(lever)}
+    on.pointerenter={session.touch(lever)}
+    on.pointerleave={session.let_go(lever)}
+    on.focus={session.touch(lever)}
+    on.blur={session.let_go(lever)}
   >
     <span class="cap">{lever.bell.mark}</span>
     <span class="turn">"+{lever.turn}"</span>

@@ -24,6 +24,7 @@ pub view Play() {
           key={session.is_pealing}
           drum={session.song.puzzle.drum}
           passed={session.shown.notches_passed()}
+          previewed_turn={session.previewed?.turn else 0}
         />
       </div>
       <div class="tower">

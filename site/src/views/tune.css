@@ -67,7 +67,9 @@ small {
 
 .struck { background: var(--oak); color: var(--ink); }
 .stray { padding: 0 2px; background: var(--alarm); color: #fff; }
-.stray::before { content: "×"; }
+.foreseen { box-shadow: inset 0 0 0 1px; color: #9df0b0; }
+.foreseen.clash { padding: 0 2px; color: #ff8d99; }
+.stray::before, .clash::before { content: "×"; }
 
 @media (max-width: 760px) {
   .tune { --bead: 26px; --rise: 18px; --foot: 20px; }

@@ -33,6 +33,8 @@ view Slot(place: Place, height: F64, is_current: Bool) {
       } else if sounded.strike is some(number) {
         <small class="struck">{number}</small>
       }
+    } else if place.foreseen is some(bell) {
+      <small class="foreseen" class.clash={place.wanted != bell}>{bell.mark}</small>
     }
   </li>
 }

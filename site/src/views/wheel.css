@@ -15,6 +15,8 @@ text { font-weight: 700; text-anchor: middle; dominant-baseline: central; }
 
 .dial { fill: none; stroke: var(--night); stroke-width: 26; }
 .dial-number { fill: #e6e3f5; font-size: 17px; }
+.dial-number.swept { fill: #ffe9a8; }
+.sweep { fill: none; stroke: #ffeeb845; stroke-width: 77; }
 
 .reader { fill: #eef1f8; stroke: #2b2f40; stroke-width: 1.5; transform-origin: 0 -196px; animation: flick 0.22s; }
 .plate { fill: #d5dae6; stroke: #2b2f40; stroke-width: 1.5; }

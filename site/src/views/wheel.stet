@@ -9,7 +9,7 @@ const dial_orbit = 112.0
 
 // `passed` counts every notch that has passed the reader, so that the drum never seems to jump
 // back.
-pub view Wheel(drum: Drum, passed: Size) {
+pub view Wheel(drum: Drum, passed: Size, previewed_turn: Size) {
   count = drum.notches.size
   degrees = 360.0 * F64(passed) / F64(count)
 
@@ -24,7 +24,7 @@ pub view Wheel(drum: Drum, passed: Size) {
         </g>
       }
     </g>
-    <Dial count={count}/>
+    <Dial count={count} previewed_turn={previewed_turn}/>
     <Reader key={passed}/>
   </svg>
 }
@@ -78,12 +78,19 @@ view Notch(pin: Bell?, count: Int) {
   }
 }
 
-view Dial(count: Int) {
+view Dial(count: Int, previewed_turn: Size) {
   <circle class="dial" r={dial_orbit}/>
   <circle class="tracery" r="98"/>
+  <circle
+    class="sweep"
+    r="138"
+    pathLength={count}
+    stroke-dasharray="{previewed_turn} {count}"
+    transform="rotate(-90)"
+  />
   for i in 0..min(count, longest_turn) {
     (x, y) = notch_center(i, count, dial_orbit)
-    <text class="dial-number" x={x} y={y}>{i + 1}</text>
+    <text class="dial-number" class.swept={i < previewed_turn} x={x} y={y}>{i + 1}</text>
   }
 }
 
