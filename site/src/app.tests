@@ -29,9 +29,11 @@ test "finishing says whether it was par" {
   tab = open_tab("/")
   strike(tab, "E3 E3 D1 C1")
   expect status(tab) == "Rung in 4 strikes. It can be done in 2."
+  expect tab.count(css(".medal")) == 1 and tab.count(css(".medal.gold")) == 0
   tab.click("Start over")
   strike(tab, "E8 E3")
   expect status(tab) == "Par! Nobody can ring it in fewer than 2 strikes."
+  expect tab.count(css(".medal.gold")) == 1
 }
 
 test "a wrong note is named, and locks the levers until it's undone" {
@@ -110,4 +112,23 @@ test "a preview waits for the drum to stop" {
   expect marks(tab, ".foreseen") == ""
   wait(2s)
   expect marks(tab, ".foreseen") == "E D C"
+}
+
+test "a hint counts down the strikes to undo, then points at a lever until one is struck" {
+  tab = open_tab("/")
+  strike(tab, "E3 E3 D1")
+  tab.click("Hint")
+  expect status(tab) == "Hint: par is out of reach from here. Undo 2 strikes."
+  tab.click("Undo")
+  expect status(tab) == "Hint: par is out of reach from here. Undo 1 strike."
+  tab.click("Undo")
+  expect status(tab) == "Hint: strike E +8." and marks(tab, ".hinted .turn") == "+8"
+  strike(tab, "E3")
+  expect status(tab) == "4 of 6 notes. The next is D." and marks(tab, ".hinted .turn") == ""
+}
+
+test "a dead end is announced" {
+  tab = open_tab("/#C2D2/..E/C1C2D1")
+  strike(tab, "C2")
+  expect status(tab) == "A dead end: every lever would ring a wrong note. Undo a strike."
 }

@@ -29,6 +29,12 @@ pub fn Game.phrase_of(self, lever: Lever) -> List<Bell> {
   bells_of(@puzzle.drum.perform(@strikes + [lever])[@steps.size..])
 }
 
+// Whether the tune is right so far, but every lever would spoil it.
+pub fn Game.is_stuck(self) -> Bool {
+  @verdict() is :unfinished(_)
+    and @puzzle.levers.all(lever => @puzzle.judge(@strikes + [lever]) is :astray(_))
+}
+
 // The lever whose turn the drum is in the middle of.
 pub fn Game.lever_down(self) -> Lever? {
   if @steps.get(@played) is not some(:notch(_)) { return none }

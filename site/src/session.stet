@@ -1,6 +1,7 @@
 // The game that's being played.
 import ./drum { Lever }
 import ./game { Game }
+import ./hints { hint_for }
 import ./par { best_solution }
 import ./progress
 import ./ringing
@@ -17,10 +18,14 @@ var peal: Game? = none
 // The lever that has the pointer or the focus.
 var touched: Lever? = none
 
+var wants_hint = false
+
 pub live par =
   best_solution(@song.puzzle)?.size else panic("only a song that can be solved is opened")
 
 pub live verdict = @game.verdict()
+pub live hint = if @wants_hint { hint_for(@game) } else { none }
+pub live is_at_par = @verdict == :solved and @game.strikes.size == @par
 pub live shown = @peal else @game
 pub live is_pealing = @peal is not none
 pub live is_performing = listen.running or ringing.recital_place is not none or ring_out.running
@@ -44,6 +49,8 @@ pub fn let_go(lever: Lever) {
   if @touched == lever { @touched = none }
 }
 
+pub fn ask_for_hint() { @wants_hint = true }
+
 pub fn open(chosen: Song) {
   @song = chosen
   @touched = none
@@ -53,6 +60,7 @@ pub fn open(chosen: Song) {
 pub fn strike(lever: Lever) {
   if not @game.strike(lever) { return }
   @touched = none
+  @wants_hint = false
   hush()
   run_machine()
   if @verdict == :solved {
@@ -62,11 +70,14 @@ pub fn strike(lever: Lever) {
 }
 
 pub fn undo() {
+  // A hint to take back strikes counts down, and then shows the way on.
+  @wants_hint = @hint is some(:take_back(_))
   hush()
   @game.take_back()
 }
 
 pub fn start_over() {
+  @wants_hint = false
   hush()
   run_machine.stop()
   @game = Game(@song.puzzle)

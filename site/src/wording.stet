@@ -1,22 +1,32 @@
 // The sentences that tell the player how things stand.
 import ./drum { Lever, bells_of }
 import ./game { Game }
+import ./hints { Hint }
 
 pub fn lever_name(lever: Lever) -> Text {
   "Strike {lever.bell.spoken}, {lever.turn.with_noun("notch", "notches")}"
 }
 
-pub fn strike_count(count: Int) -> Text { count.with_noun("strike", "strikes") }
+fn strike_count(count: Int) -> Text { count.with_noun("strike", "strikes") }
 
 pub fn standing(game: Game, par: Int) -> Text {
   tune = game.puzzle.tune
   match game.verdict() {
     :unfinished(0) => "The tune begins on {tune[0].bell.spoken}. Strike one of its levers."
+    :unfinished(_) if game.is_stuck() =>
+      "A dead end: every lever would ring a wrong note. Undo a strike."
     :unfinished(rung) => "{rung} of {tune.size} notes. The next is {tune[rung].bell.spoken}."
     :astray(place) => "{mistake(game, place)} Undo that strike."
     :solved if game.strikes.size == par =>
       "Par! Nobody can ring it in fewer than {strike_count(par)}."
     :solved => "Rung in {strike_count(game.strikes.size)}. It can be done in {par}."
+  }
+}
+
+pub fn advice(hint: Hint) -> Text {
+  match hint {
+    :strike(lever) => "Hint: strike {lever.bell.spoken} +{lever.turn}."
+    :take_back(count) => "Hint: par is out of reach from here. Undo {strike_count(count)}."
   }
 }
 

@@ -18,6 +18,7 @@ view Baton(lever: Lever) {
   <button
     class="plain baton"
     class.down={session.shown.lever_down() == lever}
+    class.hinted={session.hint == :strike(lever)}
     aria-label={wording.lever_name(lever)}
     aria-disabled={session.verdict is not :unfinished(_)}
     on.click={session.strike(lever)}

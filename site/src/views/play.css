@@ -1,12 +1,13 @@
 main { display: grid; grid-template-columns: minmax(0, 1fr); gap: 12px; }
 
-.sheet, .controls {
+.sheet {
+  display: grid;
+  gap: 12px;
+  padding: 12px 20px 10px;
   border: 1px solid #ffffff1c;
   border-radius: 14px;
   background: #12152ee0;
 }
-
-.sheet { display: grid; gap: 12px; padding: 12px 20px 10px; }
 
 header { display: flex; align-items: center; gap: 24px; }
 hgroup { flex: 1; min-width: 0; }
@@ -23,21 +24,6 @@ dd { margin: 0; color: var(--brass); font: 700 24px / 1.1 var(--font-sans); }
 .drum-case { flex: none; width: min(37%, 410px); }
 .tower { display: flex; flex: 1; flex-direction: column; align-self: stretch; container-type: inline-size; }
 
-.controls {
-  position: sticky;
-  bottom: 6px;
-  display: flex;
-  flex-wrap: wrap;
-  align-items: center;
-  gap: 6px 14px;
-  padding: 10px 12px 10px 20px;
-}
-
-.controls p { flex: 1 1 16rem; margin: 0; font-size: 17px; }
-.controls.astray { border-color: var(--alarm); background: #3a1420f0; }
-.controls.solved { border-color: var(--brass); background: #33270ff0; }
-.buttons { display: flex; flex-wrap: wrap; justify-content: center; gap: 6px; }
-
 @media (max-width: 760px) {
   main { gap: 8px; }
   .sheet { gap: 8px; padding: 8px 10px; }
@@ -49,6 +35,4 @@ dd { margin: 0; color: var(--brass); font: 700 24px / 1.1 var(--font-sans); }
   .machine { flex-direction: column; gap: 4px; }
   .drum-case { width: clamp(230px, 100dvh - 560px, 340px); }
   .tower { flex: none; width: 100%; }
-  .controls { justify-content: center; padding: 6px 8px; text-align: center; }
-  .controls p { font-size: 14px; }
 }

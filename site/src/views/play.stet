@@ -4,9 +4,8 @@ import ../navigation
 import ../progress
 import ../ringing
 import ../session
-import ../songbook { songs }
-import ../wording
 import ./belfry { Belfry }
+import ./controls { Controls }
 import ./keyboard { Keyboard }
 import ./tune { Tune }
 import ./wheel { Wheel }
@@ -78,28 +77,4 @@ view ListenButton() {
       <Icon name={icons.play}/>"Listen"
     }
   </button>
-}
-
-view Controls() {
-  is_astray = session.verdict is :astray(_)
-  is_fresh = session.game.strikes.is_empty()
-
-  <footer class="controls" class.astray={is_astray} class.solved={session.verdict == :solved}>
-    <p role="status">{wording.standing(session.game, session.par)}</p>
-    <div class="buttons">
-      <button class.primary={is_astray} disabled={is_fresh} on.click={session.undo()}>
-        <Icon name={icons.undo_2}/>"Undo"
-      </button>
-      <button disabled={is_fresh} on.click={session.start_over()}>
-        <Icon name={icons.rotate_ccw}/>"Start over"
-      </button>
-      if session.verdict == :solved
-          and navigation.song_number is some(number)
-          and number < songs.size {
-        <a class="button primary" href="#{number + 1}">
-          "Next tune"<Icon name={icons.arrow_right}/>
-        </a>
-      }
-    </div>
-  </footer>
 }

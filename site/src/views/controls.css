@@ -1,0 +1,40 @@
+.controls {
+  position: sticky;
+  bottom: 6px;
+  display: flex;
+  flex-wrap: wrap;
+  align-items: center;
+  gap: 6px 14px;
+  border: 1px solid #ffffff1c;
+  border-radius: 14px;
+  background: #12152ef0;
+  padding: 10px 12px 10px 20px;
+}
+
+.controls p { flex: 1 1 16rem; margin: 0; font-size: 17px; }
+.controls.astray { border-color: var(--alarm); background: #3a1420f0; }
+.controls.solved { border-color: var(--brass); background: #33270ff0; }
+.buttons { display: flex; flex-wrap: wrap; justify-content: center; gap: 6px; }
+
+.medal {
+  display: grid;
+  place-items: center;
+  width: 34px;
+  height: 34px;
+  border-radius: 50%;
+  background: radial-gradient(circle at 35% 30%, #f4f6fa, #8f98ab);
+  color: var(--ink);
+  font-size: 18px;
+  animation: award 0.7s cubic-bezier(0.2, 1.6, 0.4, 1);
+}
+
+.medal.gold { background: radial-gradient(circle at 35% 30%, #fff3c4, #dba02c); box-shadow: 0 0 20px #ffcf70; }
+
+@keyframes award { from { scale: 0; rotate: -120deg; } }
+
+@media (max-width: 760px) {
+  .controls { justify-content: center; padding: 6px 8px; text-align: center; }
+  .controls p { font-size: 14px; }
+  .medal { width: 24px; height: 24px; font-size: 13px; }
+  .buttons :global(svg) { display: none; }
+}
