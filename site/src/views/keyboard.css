@@ -19,6 +19,7 @@
 }
 
 .baton {
+  position: relative;
   display: flex;
   align-items: center;
   justify-content: center;
@@ -57,9 +58,28 @@
   font-size: 15px;
 }
 
+kbd {
+  position: absolute;
+  bottom: -8px;
+  min-width: 16px;
+  height: auto;
+  padding: 0;
+  border: 0;
+  border-radius: 4px;
+  background: #20130a;
+  box-shadow: 0 0 0 1px #8a6535;
+  color: #d9c6a5;
+  font: 10px / 14px var(--font-sans);
+  text-align: center;
+  text-transform: uppercase;
+}
+
+@media (pointer: coarse) { kbd { display: none; } }
+
 @container (max-width: 560px) {
   .keyboard { padding-block: 8px 12px; }
   .column { gap: 9px; }
   .baton { flex-direction: column; gap: 2px; height: 42px; font-size: 15px; }
+  kbd { display: none; }
   .cap { width: 17px; height: 17px; font-size: 11px; }
 }

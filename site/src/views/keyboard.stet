@@ -1,5 +1,6 @@
 // The levers, in a column for each bell.
 import ../drum { Lever }
+import ../keys
 import ../session
 import ../wording
 
@@ -29,5 +30,6 @@ view Baton(lever: Lever) {
   >
     <span class="cap">{lever.bell.mark}</span>
     <span class="turn">"+{lever.turn}"</span>
+    <kbd>{keys.key_for(session.song.puzzle, lever)}</kbd>
   </button>
 }
