@@ -31,7 +31,8 @@ h1 {
   font: italic 400 26px / 1 var(--font-heading);
 }
 
-dialog { width: min(820px, 100vw - 16px); max-width: none; background: #191c3a; }
+/* A dialog hangs from the top, so that the workshop's bells stay put as its tune grows. */
+dialog { margin-top: min(7vh, 4vw); width: min(820px, 100vw - 16px); max-width: none; background: #191c3a; }
 
 @media (max-width: 760px) {
   :root { --pier: 4px; }

@@ -7,19 +7,20 @@ import ./score
 import ./session
 import ./speaker { Speaker, WebAudio }
 import ./views/belfry { BronzePaint }
+import ./views/composer { Composer }
 import ./views/contents { Contents }
 import ./views/help { Help }
 import ./views/play { Play }
 import ./views/town { Town }
+import ./workshop
 import ./keys
 
 with Speaker = WebAudio {}
 
 const config = site.Config { base: "./" }
 
-type Overlay = songbook | help
-
-var overlay: Overlay? = none
+var shows_songbook = false
+var shows_help = false
 
 view Page() {
   <div class="page dark" on.keydown={keys.press(event)}>
@@ -27,8 +28,9 @@ view Page() {
     <Town share_rung={score.share_rung(session.places)}/>
     <Masthead/>
     <Play/>
-    if @overlay == :songbook { <Contents on.close={@overlay = none}/> }
-    if @overlay == :help { <Help on.close={@overlay = none}/> }
+    if @shows_songbook { <Contents on.close={@shows_songbook = false}/> }
+    if @shows_help { <Help on.close={@shows_help = false}/> }
+    if workshop.is_open { <Composer/> }
     <toasts.ToastList/>
   </div>
 }
@@ -36,8 +38,13 @@ view Page() {
 view Masthead() {
   <header class="masthead">
     <h1>"The Impatient Carillon"</h1>
-    <Opener target={:songbook} label="Songbook"><Icon name={icons.book_open}/></Opener>
-    <Opener target={:help} label="How to play"><Icon name={icons.circle_help}/></Opener>
+    <Opener label="Songbook" on.open={@shows_songbook = true}>
+      <Icon name={icons.book_open}/>
+    </Opener>
+    <Opener label="Workshop" on.open={workshop.open()}><Icon name={icons.hammer}/></Opener>
+    <Opener label="How to play" on.open={@shows_help = true}>
+      <Icon name={icons.circle_help}/>
+    </Opener>
     <button
       class="ghost icon"
       aria-label="Mute"
@@ -49,8 +56,8 @@ view Masthead() {
   </header>
 }
 
-view Opener(target: Overlay, label: Str, children: view()) {
-  <button class="ghost" aria-label={label} on.click={@overlay = target}>
+view Opener(label: Str, children: view(), on.open) {
+  <button class="ghost" aria-label={label} on.click={on.open()}>
     children()
     <span class="wide-only">{label}</span>
   </button>

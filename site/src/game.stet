@@ -31,8 +31,9 @@ pub fn Game.phrase_of(self, lever: Lever) -> List<Bell> {
 
 // Whether the tune is right so far, but every lever would spoil it.
 pub fn Game.is_stuck(self) -> Bool {
-  @verdict() is :unfinished(_)
-    and @puzzle.levers.all(lever => @puzzle.judge(@strikes + [lever]) is :astray(_))
+  :unfinished(rung) = @verdict() else return false
+  melody = @puzzle.melody()
+  not @puzzle.levers.any(lever => melody[rung..].starts_with(@phrase_of(lever)))
 }
 
 // The lever whose turn the drum is in the middle of.

@@ -1,4 +1,5 @@
 // Opens the song that the address names.
+import browser
 import router
 import widgets/toasts
 import ./links { song_at }
@@ -26,4 +27,12 @@ task follow_address {
 
   unplayed = songs.find_where(song => progress.best(song.puzzle) is none) else 0
   router.replace("#{unplayed + 1}")
+}
+
+pub fn copy_link() {
+  if await Clipboard.write(window.location.href) {
+    toasts.show("Copied. The link holds the whole puzzle.", kind: :success)
+  } else {
+    toasts.show("This browser wouldn't copy it. The link is in the address bar.", kind: :warning)
+  }
 }

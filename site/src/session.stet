@@ -88,7 +88,8 @@ pub fn toggle_performance() {
   if @is_performing { hush() } else if @verdict == :solved { ring_out(0s) } else { listen() }
 }
 
-fn hush() {
+// Stops any playing that no strike is waiting for.
+pub fn hush() {
   listen.stop()
   ringing.stop_reciting()
   ring_out.stop()

@@ -31,6 +31,11 @@ pub view Controls() {
       <button disabled={is_fresh} on.click={session.start_over()}>
         <Icon name={icons.rotate_ccw}/>"Start over"
       </button>
+      if navigation.song_number is none {
+        <button on.click={await navigation.copy_link()}>
+          <Icon name={icons.link}/>"Copy link"
+        </button>
+      }
       if is_solved and navigation.song_number is some(number) and number < songs.size {
         <a class="button primary" href="#{number + 1}">
           "Next tune"<Icon name={icons.arrow_right}/>

@@ -1,0 +1,78 @@
+import test_tabs { BrowserTab, css, open_tab, wait }
+import ./player { Ear, heard, marks, status }
+import ./speaker { Speaker }
+
+with test_tabs, Speaker = Ear {}
+
+fn compose(bells: [Str]) -> BrowserTab {
+  tab = open_tab("/")
+  tab.click("Workshop")
+  for bell in bells { tab.click("Add {bell}") }
+
+  tab
+}
+
+test "a composed tune becomes a puzzle that a friend can open and solve" {
+  set_time_limit(120s)
+  tab = compose(["low G", "C", "E", "G", "high C", "G", "E"])
+  tab.type("Title", "50% / #1 für Ana?")
+  tab.click("Pin the drum")
+  wait(5s)
+  tab.click("Copy link")
+  link = tab.copied() else panic("nothing was copied")
+
+  friend = open_tab("/#{link.cut('#').1 else ""}", browser: "friend")
+  expect marks(friend, "h2") == "50% / #1 für Ana?"
+  expect marks(friend, ".bead") == "g C E G C′ G E"
+  while friend.is_visible("Hint") {
+    friend.click("Hint")
+    friend.click(css(".hinted"))
+  }
+
+  expect status(friend).starts_with("Par!")
+}
+
+test "a tune that's too short can't be pinned, and a full one takes no more" {
+  tab = compose(["C", "D", "E", "F", "G", "A"])
+  expect tab.is_enabled("Pin the drum")
+  tab.click("Remove a note")
+  expect tab.is_disabled("Pin the drum") and tab.is_visible("A puzzle needs 1 more note.")
+  tab.store(:local, "carillon-draft", "\"{"C1".repeat(47)}\"")
+  tab.click("Add D")
+  expect tab.is_disabled("Add D") and tab.is_visible("48 notes, which is all that will fit.")
+}
+
+test "notes are played back at the lengths that were chosen, until the workshop closes" {
+  tab = compose([])
+  tab.click("Long")
+  for bell in ["C", "D", "E"] { tab.click("Add {bell}") }
+
+  tab.click("Play it")
+  wait(800ms)
+  expect heard() == "CDE" + "C"
+  wait(100ms)
+  tab.click("Close")
+  wait(5s)
+  expect heard() == "CDE" + "CD"
+}
+
+test "a half-written tune survives a reload, and can be brought back after Clear" {
+  tab = compose(["C", "low A"])
+  tab.reload()
+  tab.click("Workshop")
+  tab.click("Clear")
+  expect marks(tab, ".draft .bead") == ""
+  tab.click("Bring it back")
+  expect marks(tab, ".draft .bead") == "C a"
+}
+
+test "closing the workshop calls off the pinning" {
+  tab = compose([])
+  tab.click("Or start from Hot Cross Buns")
+  expect marks(tab, ".draft .bead") == "E D C E D C"
+  tab.click("Pin the drum")
+  expect tab.is_disabled("Add C")
+  tab.click("Close")
+  wait(5s)
+  expect marks(tab, "h2") == "1. Hot Cross Buns"
+}
