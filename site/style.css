@@ -16,6 +16,13 @@
   --pier: 12px;
 }
 
+.page {
+  --secondary: #2c3060;
+  --muted: #23274d;
+  --accent: #3a3f78;
+  --popover: #23274d;
+}
+
 body {
   min-height: 100dvh;
   background: linear-gradient(#0b0e26, #1e2250 45%, #4a3566 78%, #a55f5e) fixed #0b0e26;

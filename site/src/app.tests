@@ -132,3 +132,18 @@ test "a dead end is announced" {
   strike(tab, "C2")
   expect status(tab) == "A dead end: every lever would ring a wrong note. Undo a strike."
 }
+
+test "the largest song fits a phone and a small laptop, with no lever under the controls" {
+  tab = open_tab("/#12")
+  for (width, height) in [(390, 800), (1366, 660)] {
+    tab.resize(width, height)
+    expect not tab.overflows_horizontally(css("html"))
+    levers = tab.bounding_box(css(".keyboard"))
+    expect levers.y + levers.height <= tab.bounding_box(css(".controls")).y
+  }
+}
+
+test "random play never panics" {
+  set_time_limit(120s)
+  open_tab(each("/", "/#9")).run_random_steps(120)
+}

@@ -37,7 +37,7 @@
 .clapper { fill: #6d6a72; }
 .medallion { fill: var(--bell); stroke: #3c210c; stroke-width: 1.5; }
 .wave { fill: var(--bell); opacity: 0; transform-origin: 0 66px; pointer-events: none; }
-text { fill: var(--ink); font-size: 19px; font-weight: 700; text-anchor: middle; dominant-baseline: central; }
+text { fill: var(--ink); font-size: 25px; font-weight: 700; text-anchor: middle; dominant-baseline: central; }
 
 .swinging .casting { animation: swing 1.5s ease-out; }
 .swinging .wave { animation: spread 0.9s ease-out; }
@@ -54,9 +54,15 @@ text { fill: var(--ink); font-size: 19px; font-weight: 700; text-anchor: middle;
   to { scale: 1.7; }
 }
 
+@media (max-height: 740px) {
+  .roof { height: 34px; }
+  .arcade { padding-top: 10px; }
+  .arch { --vault: 20px; width: min(86%, 12vh); }
+}
+
 @media (max-width: 760px) {
   .roof { display: none; }
   .arcade { padding-top: 7px; border-radius: 10px 10px 0 0; }
-  .arch { --vault: 12px; width: min(86%, 56px); }
+  .arch { --vault: 9px; width: min(86%, 52px); }
   .arch .bell { border-top-width: 3px; }
 }

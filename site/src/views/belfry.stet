@@ -37,8 +37,8 @@ pub view HangingBell(bell: Bell) {
           class="bands"
           d="M-23 36 Q0 40 23 36 M-24 41 Q0 45 24 41 M-37 89 Q0 95 37 89 M-41 94 Q0 100 41 94"
         />
-        <circle class="medallion" cy="67" r="15"/>
-        <text y="67">{bell.mark}</text>
+        <circle class="medallion" cy="66" r="19"/>
+        <text y="66">{bell.mark}</text>
       </g>
     </g>
   </svg>

@@ -20,6 +20,7 @@ small { color: var(--faint); }
 .bells button:hover { background: #ffffff12; }
 
 .order { display: grid; grid-template-columns: 2fr 1fr auto; align-items: end; gap: 10px; max-width: none; }
+.order button { align-self: end; }
 
 @media (max-width: 760px) {
   .bells { grid-template-columns: repeat(6, 1fr); }

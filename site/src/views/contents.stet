@@ -7,12 +7,11 @@ import ../puzzle { Note }
 import ../songbook { songs }
 import ./panel { Panel }
 
-const pars =
-  songs.map(song => best_solution(song.puzzle)?.size else panic("a song has no solution"))
+live pars = songs.map(song => best_solution(song.puzzle)?.size else panic("a song has no solution"))
 
 pub view Contents(on.close) {
   at_par = List
-    .filled_by(songs.size, i => progress.best(songs[i].puzzle) == pars[i])
+    .filled_by(songs.size, i => progress.best(songs[i].puzzle) == @pars[i])
     .count(is_par => is_par)
 
   <Panel title="Songbook" on.close={on.close()}>
@@ -29,16 +28,16 @@ view Entry(index: Size, on.choose) {
 
   <a
     href="#{index + 1}"
-    class.gold={best == pars[index]}
+    class.gold={best == @pars[index]}
     aria-current={if navigation.song_number == index + 1 { "page" }}
     on.click={on.choose()}
   >
     <strong>"{index + 1}. {song.title}"</strong>
     <Contour tune={song.puzzle.tune}/>
-    <small class="size">"{song.puzzle.tune.size} notes, par {pars[index]}"</small>
+    <small class="size">"{song.puzzle.tune.size} notes, par {@pars[index]}"</small>
     if best is some(strikes) {
       <small class="result">
-        <Icon name={icons.bell}/>if strikes == pars[index] { "Par" } else { "Best {strikes}" }
+        <Icon name={icons.bell}/>if strikes == @pars[index] { "Par" } else { "Best {strikes}" }
       </small>
     }
   </a>

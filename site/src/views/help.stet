@@ -21,7 +21,7 @@ pub view Help(on.close) {
       <li><b>"Find par,"</b> " the fewest strikes that can do it."</li>
     </ol>
     <p>
-      "Point at a lever to see what it would ring. With a keyboard, press the key that's shown on it."
+      "Point at a lever to see what it would ring. With a keyboard, press the key that's shown on it. The small letters g, a and b are the low bells."
     </p>
     <shortcuts.Sheet commands={keys.other_commands}/>
   </Panel>

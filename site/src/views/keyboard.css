@@ -23,7 +23,7 @@
   display: flex;
   align-items: center;
   justify-content: center;
-  gap: 5px;
+  gap: 4%;
   width: min(90%, 104px);
   min-width: 0;
   height: 44px;
@@ -76,10 +76,10 @@ kbd {
 
 @media (pointer: coarse) { kbd { display: none; } }
 
-@container (max-width: 560px) {
+@container (max-width: 660px) {
   .keyboard { padding-block: 8px 12px; }
   .column { gap: 9px; }
-  .baton { flex-direction: column; gap: 2px; height: 42px; font-size: 15px; }
+  .baton { flex-wrap: wrap; align-content: center; gap: 0 2px; width: min(94%, 104px); height: 36px; min-height: 0; font-size: 15px; }
   kbd { display: none; }
-  .cap { width: 17px; height: 17px; font-size: 11px; }
+  .cap { width: 18px; height: 18px; font-size: 12px; }
 }

@@ -21,18 +21,29 @@ dt { color: var(--faint); font-size: 11px; letter-spacing: 0.1em; text-transform
 dd { margin: 0; color: var(--brass); font: 700 24px / 1.1 var(--font-sans); }
 
 .machine { display: flex; align-items: center; justify-content: center; gap: 28px; }
-.drum-case { flex: none; width: min(37%, 410px); }
+.drum-case { flex: none; width: clamp(250px, min(37%, 100dvh - 310px), 410px); }
 .tower { display: flex; flex: 1; flex-direction: column; align-self: stretch; container-type: inline-size; }
 
-@media (max-width: 760px) {
+@media (max-height: 740px) {
   main { gap: 8px; }
-  .sheet { gap: 8px; padding: 8px 10px; }
-  header { gap: 10px; }
+  .sheet { gap: 8px; padding-block: 8px 6px; }
+  h2 { font-size: 21px; }
+}
+
+@media (max-width: 760px) {
+  main { gap: 6px; }
+  .sheet { position: relative; gap: 8px; padding: 8px 10px 4px; }
   h2 { font-size: 19px; }
-  hgroup p { font-size: 12px; line-height: 1.3; }
-  .tally { gap: 10px; }
-  dd { font-size: 19px; }
+  hgroup p { font-size: 12.5px; line-height: 1.3; }
   .machine { flex-direction: column; gap: 4px; }
-  .drum-case { width: clamp(230px, 100dvh - 560px, 340px); }
+  .drum-case { --others: 500px; width: min(clamp(210px, 100dvh - var(--others), 360px), 100vw - 110px); }
+  .drum-case.crowded { --others: 570px; }
   .tower { flex: none; width: 100%; }
+
+  /* These move into the empty sky on each side of the drum. */
+  .listen, .tally { position: absolute; top: calc(100% + 12px); flex-direction: column; }
+  .listen { left: 0; gap: 2px; width: 56px; min-width: 0; height: 62px; padding: 0; font-size: 12px; line-height: 1.1; white-space: normal; }
+  .tally { right: 0; gap: 8px; }
+  dt { font-size: 10px; }
+  dd { font-size: 21px; }
 }

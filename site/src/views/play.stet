@@ -17,7 +17,7 @@ pub view Play() {
       <Tune places={session.places} current={ringing.recital_place else next_place()}/>
     </section>
     <div class="machine">
-      <div class="drum-case">
+      <div class="drum-case" class.crowded={session.song.puzzle.levers.size > 12}>
         // The key cuts to the replay and back, where the drum would otherwise spin in silence.
         <Wheel
           key={session.is_pealing}

@@ -2,11 +2,11 @@
   --bead: 38px;
   --rise: 40px;
   --foot: 24px;
-  display: flex;
-  flex-wrap: wrap;
-  justify-content: center;
+  display: grid;
+  grid-template-columns: repeat(auto-fit, minmax(var(--column, var(--bead)), 1fr));
   row-gap: 6px;
-  margin: 0;
+  width: min(100%, var(--places) * var(--bead) * 1.6);
+  margin: 0 auto;
   padding: 0;
   list-style: none;
 }
@@ -15,8 +15,6 @@
 
 li {
   position: relative;
-  flex: 1 0 var(--bead);
-  max-width: calc(var(--bead) * 1.6);
   height: calc(var(--bead) + var(--rise) + var(--foot));
   margin: 0;
   /* The lines of a stave. */
@@ -36,7 +34,7 @@ li {
   background: var(--night);
   color: var(--bell);
   font: 700 calc(var(--bead) * 0.54) / 1 var(--font-sans);
-  transition: background 0.15s, scale 0.15s, box-shadow 0.15s;
+  transition: background 0.15s, box-shadow 0.15s;
 }
 
 .rung:not(.wrong) .bead { background: var(--bell); color: var(--ink); }
@@ -44,8 +42,8 @@ li {
 
 [aria-current] .bead {
   z-index: 1;
-  scale: 1.12;
-  box-shadow: 0 0 0 2px var(--night), 0 0 0 4px #fff, 0 0 16px 4px var(--bell);
+  color: #fff;
+  box-shadow: 0 0 0 2px #fff, 0 0 14px 3px var(--bell);
 }
 
 .double-bar {
@@ -71,10 +69,13 @@ small {
 .foreseen.clash { padding: 0 2px; color: #ff8d99; }
 .stray::before, .clash::before { content: "×"; }
 
+@media (max-height: 740px) {
+  .tune { --bead: 32px; --rise: 22px; --foot: 21px; }
+  .tune.long { --rise: 28px; }
+}
+
 @media (max-width: 760px) {
-  .tune { --bead: 26px; --rise: 18px; --foot: 20px; }
-  .tune.long { --bead: 21px; --rise: 10px; --foot: 15px; row-gap: 3px; }
-  .tune.long li { flex-grow: 0; }
-  .tune.long small { font-size: 10px; line-height: 13px; }
-  li { flex: 0 0 calc(var(--bead) * 1.4); }
+  .tune { --bead: 26px; --column: 36px; --rise: 12px; --foot: 19px; row-gap: 3px; }
+  .tune.long { --bead: 22px; --column: 24px; --rise: 7px; --foot: 14px; row-gap: 1px; }
+  .tune.long small { font-size: 10px; line-height: 12px; }
 }

@@ -7,7 +7,7 @@ pub view Tune(places: [Place], current: Size?) {
   lowest = pitches.min() else 0
   span = max(7, (pitches.max() else 0) - lowest)
 
-  <ol class="tune" class.long={places.size > 18} aria-label="The tune">
+  <ol class="tune" class.long={places.size > 18} style.--places={places.size} aria-label="The tune">
     for i, place in places key i {
       height = place.wanted.map(bell => F64(bell.semitones - lowest) / F64(span)) else 0.0
       <Slot place={place} height={height} is_current={current == i}/>
