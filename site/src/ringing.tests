@@ -47,6 +47,8 @@ test "the bells that swing are the ones that have sounded" {
   strike(tab, "E8")
   wait(300ms)
   expect marks(tab, ".swinging text") == "D E"
+  tab.click("Workshop")
+  expect tab.count(css("dialog .bell")) == 11 and tab.count(css("dialog .swinging")) == 0
 }
 
 test "Listen plays the tune in its rhythm, and strikes nothing" {

@@ -14,13 +14,16 @@ pub view Belfry(bells: [Bell]) {
 }
 
 pub view HangingBell(bell: Bell) {
+  // A bell doesn't swing for a stroke that came before it was drawn.
+  var earlier_strokes = ringing.strokes.get(bell) else 0
+
   strokes = ringing.strokes.get(bell) else 0
   size = 0.92 - F64(bell.semitones) * 0.02
 
   <svg
     key={strokes}
     class="bell"
-    class.swinging={strokes > 0}
+    class.swinging={strokes > @earlier_strokes}
     viewBox="-55 0 110 124"
     style.--bell={bell.color}
   >

@@ -43,7 +43,7 @@
 .baton:focus-visible { outline: 3px solid #fff; outline-offset: 2px; }
 .baton[aria-disabled="true"] { opacity: 1; filter: brightness(0.55); cursor: not-allowed; }
 .baton.down { filter: brightness(1.15); }
-.baton.hinted { outline: 3px solid #9df0b0; outline-offset: 2px; animation: beckon 0.7s infinite alternate; }
+.baton.hinted { outline: 3px solid #9df0b0; outline-offset: 2px; animation: beckon 0.5s 6 alternate; }
 
 @keyframes beckon { to { outline-offset: 5px; } }
 

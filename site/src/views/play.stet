@@ -1,5 +1,6 @@
 // The screen on which a song is played.
 import icons { Icon }
+import ../links
 import ../navigation
 import ../progress
 import ../ringing
@@ -16,7 +17,7 @@ pub view Play() {
       <Heading/>
       <Tune places={session.places} current={ringing.recital_place else next_place()}/>
     </section>
-    <div class="machine">
+    <div class="machine" key={links.code_of(session.song.puzzle)}>
       <div class="drum-case" class.crowded={session.song.puzzle.levers.size > 12}>
         // The key cuts to the replay and back, where the drum would otherwise spin in silence.
         <Wheel
