@@ -1,4 +1,4 @@
-import test_tabs { BrowserTab, css, open_tab, wait }
+import test_tabs { BoundingBox, BrowserTab, css, open_tab, wait }
 import ./player { Ear, marks, status, strike, tally }
 import ./speaker { Speaker }
 
@@ -68,6 +68,34 @@ test "the drum turns a notch at a time, and the tune fills in as its pins pass" 
   wait(1s)
   expect drum_label(tab).ends_with(": bare, bare, bare, bare, bare, D, bare, C")
   expect tab.attribute(css(".rim"), "style")?.contains("-135") == true
+}
+
+// The number on the dial that each pin is drawn beside.
+fn dial_readings(tab: BrowserTab) -> List<Int> {
+  numbers = tab.bounding_boxes(css(".dial-number"))
+  tab.bounding_boxes(css(".pin")).map(pin => {
+    distances = numbers.map(number => distance(pin, number))
+    1 + (distances.find_where(found => found == distances.min()) else panic("there's no dial"))
+  })
+}
+
+fn distance(a: BoundingBox, b: BoundingBox) -> F64 {
+  (a.x - b.x + (a.width - b.width) / 2.0).hypot(a.y - b.y + (a.height - b.height) / 2.0)
+}
+
+test "each pin is drawn beside its distance from the reader, counted clockwise" {
+  tab = open_tab("/#3")
+  tab.set_reduced_motion(true)
+  expect marks(tab, ".pin-mark") == "D g D E C" and dial_readings(tab) == [2, 5, 6, 7, 9]
+  expect tab.bounding_boxes(css(".dial-number"))[0].x > tab.bounding_box(css(".reader")).x
+  strike(tab, "C1")
+  wait(2s)
+  expect dial_readings(tab) == [1, 4, 5, 6, 8]
+}
+
+test "a higher note is drawn higher" {
+  beads = open_tab("/").bounding_boxes(css(".bead"))
+  expect beads[0].y < beads[1].y < beads[2].y and beads[3].y == beads[0].y
 }
 
 test "undoing a strike while it plays winds the drum back" {

@@ -14,6 +14,9 @@ pub data Drum { notches: List<Bell?> } where notches.size > 0
 pub type Step = strike(Lever) | notch(Bell?)
 
 pub fn Step.bell(self) -> Bell? {
+  // `music` calls this too, so a slip here would otherwise hide from every claim.
+  claim if self is :notch(pin) { result == pin }
+
   match self {
     :strike(lever) => lever.bell
     :notch(pin) => pin

@@ -47,7 +47,7 @@ pub fn Game.lever_down(self) -> Lever? {
 pub fn Game.strike(edit self, lever: Lever) -> Bool {
   claim result == (@puzzle.levers.has(lever) and old @verdict() is :unfinished(_))
   claim @strikes == if result { old @strikes + [lever] } else { old @strikes }
-  claim @played == old @played
+  claim @played == old @played and @puzzle == old @puzzle
 
   if not @puzzle.levers.has(lever) or @verdict() is not :unfinished(_) { return false }
   @strikes.push(lever)
@@ -57,7 +57,7 @@ pub fn Game.strike(edit self, lever: Lever) -> Bool {
 
 pub fn Game.take_back(edit self) {
   claim @strikes == (old @strikes)[..max(0, old @strikes.size - 1)]
-  claim @played == min(old @played, @steps.size)
+  claim @played == min(old @played, @steps.size) and @puzzle == old @puzzle
 
   _ = @strikes.pop()
   @steps = @puzzle.drum.perform(@strikes)
@@ -69,7 +69,8 @@ pub fn Game.rewound(self) -> Game { Game { ..self, played: 0 } }
 // Hands out each step once, in order, and returns none when the machine has caught up.
 pub fn Game.play_step(edit self) -> Step? {
   claim result == @steps.get(old @played)
-  claim @played == min(old @played + 1, @steps.size) and @strikes == old @strikes
+  claim @played == min(old @played + 1, @steps.size)
+  claim @strikes == old @strikes and @puzzle == old @puzzle
 
   step = try @steps.get(@played)
   @played += 1
