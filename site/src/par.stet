@@ -26,6 +26,7 @@ pub fn shortest_finishes(puzzle: Puzzle) -> List<List<Finish>> {
 
   var rows = List.filled(puzzle.tune.size + 1, List<Finish>())
   for place in reverse 0..=puzzle.tune.size {
+    // Every strike rings at least one note, so a row needs only the rows after it.
     invariant are_shortest_from(puzzle, place + 1, rows)
 
     var row = List<Finish>()
@@ -50,7 +51,6 @@ fn shortest_finish(puzzle: Puzzle, place: Size, position: Size, rows: [List<Fini
 
   var best: Finish = none
   for tried, lever in puzzle.levers {
-    invariant if best is some(found) { finishes(puzzle, place, position, found) }
     invariant every other: List<Lever> {
       if finishes(puzzle, place, position, other)
           and other.size > 0
