@@ -89,9 +89,16 @@ test "the finished tune rings out once by itself, with its levers moving, and ag
   strike(tab, "E8 E3")
   expect becomes_true(10s, () => heard() == "EDCEDC" + "E")
   expect marks(tab, ".down .turn") == "+8" and marks(tab, ".rung .bead") == "E"
+  expect tab.name_of(css(".wheel")).ends_with(": D, bare, C, bare, bare, bare, bare, bare")
   wait(30s)
   expect heard() == "EDCEDC".repeat(2) and marks(tab, ".down .turn") == ""
   tab.click("Ring again")
+
+  // The last note comes after a pause of 400ms, and twelve half beats of 220ms.
+  wait(3000ms)
+  expect heard() == "EDCEDC".repeat(2) + "EDCED"
+  wait(100ms)
+  expect heard() == "EDCEDC".repeat(3)
   wait(30s)
   expect heard() == "EDCEDC".repeat(3)
 }

@@ -16,6 +16,7 @@ test "a composed tune becomes a puzzle that a friend can open and solve" {
   set_time_limit(120s)
   tab = compose(["low G", "C", "E", "G", "high C", "G", "E"])
   tab.type("Title", "50% / #1 für Ana?")
+  tab.type("Machine", "Fiendish")
   tab.click("Pin the drum")
   wait(5s)
   tab.click("Copy link")
@@ -24,6 +25,7 @@ test "a composed tune becomes a puzzle that a friend can open and solve" {
   friend = open_tab("/#{link.cut('#').1 else ""}", browser: "friend")
   expect marks(friend, "h2") == "50% / #1 für Ana?"
   expect marks(friend, ".bead") == "g C E G C′ G E"
+  expect friend.count(css(".baton")) == 5 * 3
   while friend.is_visible("Hint") {
     friend.click("Hint")
     friend.click(css(".hinted"))
