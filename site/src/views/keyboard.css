@@ -74,12 +74,11 @@ kbd {
   text-transform: uppercase;
 }
 
-@media (pointer: coarse) { kbd { display: none; } }
+@media (pointer: coarse), (max-width: 500px) { kbd { display: none; } }
 
 @container (max-width: 660px) {
   .keyboard { padding-block: 8px 12px; }
   .column { gap: 9px; }
   .baton { flex-wrap: wrap; align-content: center; gap: 0 2px; width: min(94%, 104px); height: 36px; min-height: 0; font-size: 15px; }
-  kbd { display: none; }
   .cap { width: 18px; height: 18px; font-size: 12px; }
 }
