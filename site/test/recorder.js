@@ -1,0 +1,36 @@
+// Takes the place of the sound card. The page builds its usual graph of Chromium's own audio nodes,
+// which is rendered into a buffer once the test has played. Its times come from the page's clock,
+// so a recording is the same however slow the machine is.
+window.recorders = [];
+
+window.AudioContext = class extends OfflineAudioContext {
+  #began = performance.now();
+
+  constructor() {
+    super(2, LONGEST_RECORDING, SAMPLE_RATE);
+    recorders.push(this);
+  }
+
+  get state() {
+    return "running";
+  }
+
+  get currentTime() {
+    return Math.round(performance.now() - this.#began) / 1000;
+  }
+
+  // Returns each channel's samples in base64.
+  async render(seconds) {
+    const sound = await this.startRendering();
+    const bytes = 4 * Math.round(seconds * SAMPLE_RATE);
+    return [0, 1].map((side) => new Uint8Array(sound.getChannelData(side).buffer, 0, bytes).toBase64());
+  }
+};
+
+// To a sound card, a time that's left out or already past means now.
+for (const [type, name] of [[AudioBufferSourceNode, "start"], [AudioScheduledSourceNode, "stop"]]) {
+  const schedule = type.prototype[name];
+  type.prototype[name] = function (when = 0, ...rest) {
+    schedule.call(this, Math.max(when, this.context.currentTime), ...rest);
+  };
+}
