@@ -138,4 +138,5 @@ class Tab:
         # Chromium renders nothing while its clock is stopped.
         self.send("Emulation.setVirtualTimePolicy", policy="advance")
         channels = self.run(f"recorders[0].render({lengths[0]})")
+        self.send("Emulation.setVirtualTimePolicy", policy="pause")
         return [array.array("f", base64.b64decode(channel)) for channel in channels]

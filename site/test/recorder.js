@@ -5,6 +5,7 @@ window.recorders = [];
 
 window.AudioContext = class extends OfflineAudioContext {
   #began = performance.now();
+  #suspendedAt = null;
 
   constructor() {
     super(2, LONGEST_RECORDING, SAMPLE_RATE);
@@ -12,11 +13,20 @@ window.AudioContext = class extends OfflineAudioContext {
   }
 
   get state() {
-    return "running";
+    return this.#suspendedAt === null ? "running" : "suspended";
   }
 
   get currentTime() {
-    return Math.round(performance.now() - this.#began) / 1000;
+    return Math.round((this.#suspendedAt ?? performance.now()) - this.#began) / 1000;
+  }
+
+  async suspend() {
+    this.#suspendedAt ??= performance.now();
+  }
+
+  async resume() {
+    if (this.#suspendedAt !== null) this.#began += performance.now() - this.#suspendedAt;
+    this.#suspendedAt = null;
   }
 
   // Returns each channel's samples in base64.

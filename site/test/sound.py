@@ -32,6 +32,50 @@ class SoundTest(unittest.TestCase):
         tab.wait(3)
         self.assertEqual(ear.names(tab.recording()), "C..E")
 
+    def test_listen_plays_the_tune_in_its_rhythm(self):
+        tab = self.open("#1")
+        tab.click("Listen")
+        tab.wait(4)
+        sounds = ear.sounds(tab.recording())
+        self.assertEqual([sound.name for sound in sounds], list("EDCEDC"))
+        for sound, half_beats in zip(sounds, [0, 2, 4, 8, 10, 12]):
+            self.assertAlmostEqual(sound.second, 0.22 * half_beats, delta=0.02)
+
+    def test_the_lowest_and_highest_bells_are_loud_enough_in_both_ears(self):
+        for bell in ["low G", "high C"]:
+            tab = self.open("#g1c1/./g1c1")
+            tab.click(f"Strike {bell}, 1 notch")
+            tab.wait(1)
+            for channel in tab.recording():
+                self.assertGreater(ear.peak([channel]), 0.05, bell)
+
+    def test_the_largest_puzzle_does_not_clip_when_one_bell_rings_as_fast_as_it_can(self):
+        levers = "".join(f"{bell}1{bell}7{bell}9" for bell in ear.HERTZ)
+
+        # These are the three whose strokes add up the most.
+        for bell, spoken in [("g", "low G"), ("C", "C"), ("c", "high C")]:
+            tab = self.open(f"#{f'{bell}1' * 48}/{bell * 32}/{levers}")
+            tab.click(*[f"Strike {spoken}, 7 notches"] * 6)
+            tab.wait(7)
+            self.assertIn("Rung in 6 strikes. It can be done in 5.", tab.run("document.body.innerText"))
+            self.assertLess(ear.peak(tab.recording()), 1.0, bell)
+
+    def test_a_strike_brings_the_sound_back_after_a_phone_has_suspended_it(self):
+        tab = self.open(SCALE)
+        tab.click("Strike low G, 5 notches")
+        tab.wait(3)
+        tab.run("recorders[0].suspend()")
+        tab.wait(5)
+        tab.click("Strike F, 4 notches")
+        tab.wait(3)
+        self.assertEqual(ear.names(tab.recording()), "gabCDEFGABc")
+
+    def test_a_browser_with_no_web_audio_can_still_play(self):
+        tab = self.open("#1", prelude="delete window.AudioContext")
+        tab.click("Strike E, 8 notches")
+        tab.wait(2)
+        self.assertEqual(tab.run("document.querySelectorAll('.rung .bead').length"), 3)
+
 
 if __name__ == "__main__":
     unittest.main()
