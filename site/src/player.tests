@@ -27,3 +27,10 @@ pub Ear is Speaker {
 pub fn heard() -> Text {
   Speaker.ring.calls.map(call => call.args.bell.letter).join("")
 }
+
+// The same, with a dot for each click of the drum.
+pub fn sounds() -> Text {
+  rings = Speaker.ring.calls.map(call => (call.start_index, "{call.args.bell.letter}"))
+  clicks = Speaker.click.calls.map(call => (call.start_index, Text(".")))
+  (rings + clicks).sorted().map(((_, sound)) => sound).join("")
+}
