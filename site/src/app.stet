@@ -2,6 +2,7 @@
 import icons { Icon }
 import site
 import widgets/toasts
+import ./navigation
 import ./ringing
 import ./score
 import ./session
@@ -9,6 +10,7 @@ import ./speaker { Speaker, WebAudio }
 import ./views/belfry { BronzePaint }
 import ./views/composer { Composer }
 import ./views/contents { Contents }
+import ./views/controls
 import ./views/help { Help }
 import ./views/play { Play }
 import ./views/town { Town }
@@ -18,6 +20,14 @@ import ./keys
 with Speaker = WebAudio {}
 
 const config = site.Config { base: "./" }
+
+// Only the keys, the bar of controls and a new address can take strikes away. No dialog can.
+claim never uses session.undo except [keys.press, controls.Controls]
+claim never uses session.start_over except [keys.press, controls.Controls, session.open]
+claim never uses session.open except [navigation.follow_address]
+
+// No sound goes around Mute.
+claim never uses Speaker except [ringing.ring, ringing.sound]
 
 var shows_songbook = false
 var shows_help = false

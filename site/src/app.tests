@@ -171,7 +171,7 @@ test "the largest song fits a phone and a small laptop, with no lever under the 
   }
 }
 
-test "random play never panics" {
+test "random play never panics, or breaks the claims in session.stet" {
   set_time_limit(120s)
   open_tab(each("/", "/#9")).run_random_steps(120)
 }

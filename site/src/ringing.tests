@@ -84,6 +84,15 @@ test "Listen waits for the drum to stop" {
   expect heard() == "EDC" + "EDCEDC"
 }
 
+test "Stop calls off the listening, and leaves a strike's pins to play" {
+  tab = open_tab("/")
+  strike(tab, "E8")
+  tab.click("Listen")
+  tab.click("Stop")
+  wait(10s)
+  expect heard() == "EDC"
+}
+
 test "the finished tune rings out once by itself, with its levers moving, and again when asked" {
   tab = open_tab("/")
   strike(tab, "E8 E3")

@@ -20,6 +20,13 @@ var touched: Lever? = none
 
 var wants_hint = false
 
+// The drum never stops while a strike has steps left to play.
+tested claim run_machine.running or @game.played == @game.steps.size
+
+// The game that's judged is on the puzzle that's drawn, and only a solved one rings out.
+tested claim @game.puzzle == @song.puzzle
+tested claim if @peal is some(peal) { @verdict == :solved and peal.steps == @game.steps }
+
 pub live par =
   best_solution(@song.puzzle)?.size else panic("only a song that can be solved is opened")
 

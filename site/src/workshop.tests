@@ -1,5 +1,5 @@
 import test_tabs { BrowserTab, css, open_tab, wait }
-import ./player { Ear, heard, marks, status }
+import ./player { Ear, heard, marks, status, strike }
 import ./speaker { Speaker }
 
 with test_tabs, Speaker = Ear {}
@@ -66,6 +66,19 @@ test "a half-written tune survives a reload, and can be brought back after Clear
   expect marks(tab, ".draft .bead") == ""
   tab.click("Bring it back")
   expect marks(tab, ".draft .bead") == "C a"
+}
+
+test "a look at the workshop leaves the game in hand, and its drum turning" {
+  tab = open_tab("/")
+  strike(tab, "E8")
+  tab.click("Workshop")
+  tab.click("Or start from Hot Cross Buns")
+  tab.type("Title", "deeds 1 2")
+  tab.press("backspace")
+  tab.click("Clear")
+  tab.click("Close")
+  wait(10s)
+  expect heard() == "EDC" and status(tab) == "3 of 6 notes. The next is E."
 }
 
 test "closing the workshop calls off the pinning" {
