@@ -29,6 +29,23 @@ pub fn Drum.position_after(self, position: Size, turn: Size) -> Size {
   (position + turn) % @notches.size
 }
 
+// Where a run of strikes leaves the drum, which is where any later strikes take it up.
+pub fn Drum.position_left_by(self, strikes: [Lever]) -> Size {
+  claim result < @notches.size
+  claim every later: List<Lever> {
+    music(self, 0, strikes + later) == music(self, 0, strikes) + music(self, result, later)
+  }
+
+  prove every later: List<Lever> {
+    music(self, 0, strikes + later)
+      == music(self, 0, strikes) + music(self, travel(strikes) % @notches.size, later)
+  } by {
+    music_joins(self, 0, strikes, later)
+  }
+
+  @position_after(0, strikes.sum(lever => lever.turn))
+}
+
 // What one strike does, when the drum is at `position`.
 pub fn Drum.steps_of(self, position: Size, lever: Lever) -> List<Step> {
   claim result == [Step.strike(lever)] + passing(self, position, lever.turn)
@@ -88,4 +105,15 @@ proof fn turns_join(drum: Drum, first: Int, second: Int) {
   require first >= 0, second >= 0
   claim passing(drum, 0, first) + passing(drum, first % drum.notches.size, second)
     == passing(drum, 0, first + second)
+}
+
+proof fn music_joins(drum: Drum, position: Int, first: [Lever], second: [Lever]) {
+  require 0 <= position < drum.notches.size
+  claim music(drum, position, first + second)
+    == music(drum, position, first)
+      + music(drum, (position + travel(first)) % drum.notches.size, second)
+
+  if first.size > 0 {
+    music_joins(drum, (position + first[0].turn) % drum.notches.size, first[1..], second)
+  }
 }

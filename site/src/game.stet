@@ -1,9 +1,9 @@
 // One attempt at a puzzle. A strike counts at once, but the machine takes time to play it, so a
 // quick player gets ahead of the bells. `played` says how far the machine has got.
 import ./bell { Bell }
-import ./drum { Lever, Step, bells_of }
+import ./drum { Lever, Step, bells_of, music }
 import ./par { is_playable }
-import ./puzzle { Puzzle, Verdict }
+import ./puzzle { Puzzle, Verdict, is_right_so_far, is_solution }
 
 pub type Game {
   pub readonly puzzle: Puzzle,
@@ -16,9 +16,19 @@ pub type Game {
   claim @steps == @puzzle.drum.perform(@strikes)
   claim @played <= @steps.size
 
-pub fn Game.new(puzzle: Puzzle) -> Game { Game { puzzle } }
+pub fn Game.new(puzzle: Puzzle) -> Game {
+  claim result.puzzle == puzzle and result.strikes == [] and result.played == 0
 
-pub fn Game.verdict(self) -> Verdict { @puzzle.judge(@strikes) }
+  Game { puzzle }
+}
+
+pub fn Game.verdict(self) -> Verdict {
+  // The claims of `strike` call this, so a slip here would otherwise hide from them.
+  claim (result == :solved) == is_solution(@puzzle, @strikes)
+  claim (result is :astray(_)) == not is_right_so_far(@puzzle, @strikes)
+
+  @puzzle.judge(@strikes)
+}
 
 pub fn Game.played_steps(self) -> [Step] { @steps[..@played] }
 
@@ -26,13 +36,36 @@ pub fn Game.notches_passed(self) -> Size { @played_steps().count(step => step is
 
 // The notes that a lever would ring if it were struck next.
 pub fn Game.phrase_of(self, lever: Lever) -> List<Bell> {
-  bells_of(@puzzle.drum.perform(@strikes + [lever])[@steps.size..])
+  claim music(@puzzle.drum, 0, @strikes + [lever]) == music(@puzzle.drum, 0, @strikes) + result
+
+  bells_of(@puzzle.drum.steps_of(@puzzle.drum.position_left_by(@strikes), lever))
 }
 
 // Whether the tune is right so far, but every lever would spoil it.
 pub fn Game.is_stuck(self) -> Bool {
+  claim result
+    == (@verdict() is :unfinished(_)
+      and every lever in @puzzle.levers { not is_right_so_far(@puzzle, @strikes + [lever]) })
+
+  // Nobody is told to turn back while they could still finish.
+  claim every rest: List<Lever> {
+    if is_playable(@puzzle, rest) and is_solution(@puzzle, @strikes + rest) { not result }
+  }
+
   :unfinished(rung) = @verdict() else return false
   melody = @puzzle.melody()
+
+  // Any way to finish would begin with a lever that fits.
+  spec position = @puzzle.drum.position_left_by(@strikes)
+  prove every rest: List<Lever> {
+    if is_solution(@puzzle, @strikes + rest) {
+      rest.size > 0
+        and music(@puzzle.drum, position, rest) == melody[rung..]
+        and music(@puzzle.drum, position, [rest[0]]).is_prefix_of(melody[rung..])
+        and is_right_so_far(@puzzle, @strikes + [rest[0]])
+    }
+  }
+
   not @puzzle.levers.any(lever => melody[rung..].starts_with(@phrase_of(lever)))
 }
 
@@ -64,7 +97,12 @@ pub fn Game.take_back(edit self) {
   @played = min(@played, @steps.size)
 }
 
-pub fn Game.rewound(self) -> Game { Game { ..self, played: 0 } }
+pub fn Game.rewound(self) -> Game {
+  claim result.puzzle == @puzzle and result.strikes == @strikes and result.played == 0
+  claim result.steps == @steps
+
+  Game { ..self, played: 0 }
+}
 
 // Hands out each step once, in order, and returns none when the machine has caught up.
 pub fn Game.play_step(edit self) -> Step? {

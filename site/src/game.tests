@@ -14,6 +14,10 @@ test "the levers lock after a wrong note and after the last one" {
 
 test "a lever from another keyboard does nothing" { expect game_after("E2").strikes == [] }
 
+test "a preview starts where the drum was left, and goes round with it" {
+  expect game_after("E1").phrase_of(Lever { bell: :e, turn: 4 }) == [:e, :c, :g, :d]
+}
+
 type Move = strike(u8) | take_back | play_step
 
 test "the steps that were handed out and not taken back are those that have been played" (

@@ -19,6 +19,10 @@ pub spec fn is_solution(puzzle: Puzzle, strikes: [Lever]) -> Bool {
   music(puzzle.drum, 0, strikes) == puzzle.tune.map(note => note.bell)
 }
 
+pub spec fn is_right_so_far(puzzle: Puzzle, strikes: [Lever]) -> Bool {
+  music(puzzle.drum, 0, strikes).is_prefix_of(puzzle.tune.map(note => note.bell))
+}
+
 pub fn Puzzle.judge(self, strikes: [Lever]) -> Verdict {
   spec heard = music(@drum, 0, strikes)
   spec wanted = @tune.map(note => note.bell)
