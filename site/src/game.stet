@@ -2,7 +2,7 @@
 // quick player gets ahead of the bells. `played` says how far the machine has got.
 import ./bell { Bell }
 import ./drum { Lever, Step, bells_of, music }
-import ./par { is_playable }
+import ./par { can_finish, is_playable }
 import ./puzzle { Puzzle, Verdict, is_right_so_far, is_solution }
 
 pub type Game {
@@ -49,7 +49,7 @@ pub fn Game.is_stuck(self) -> Bool {
 
   // Nobody is told to turn back while they could still finish.
   claim every rest: List<Lever> {
-    if is_playable(@puzzle, rest) and is_solution(@puzzle, @strikes + rest) { not result }
+    if can_finish(@puzzle, @strikes, rest) { not result }
   }
 
   :unfinished(rung) = @verdict() else return false

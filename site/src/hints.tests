@@ -1,5 +1,5 @@
 import ./par { best_solution }
-import ./samples { strikes_of }
+import ./samples { puzzle_of, strikes_of }
 import ./songbook { songs }
 
 fn hint_after(strikes: Str) -> Hint? {
@@ -15,6 +15,10 @@ test "a hint takes back just the strikes that put par out of reach" {
   expect hint_after("E3 E3") == :take_back(1)
   expect hint_after("E3 E3 D1 C1") == :take_back(3)
   expect hint_after("E8 E8") is none
+}
+
+test "a puzzle with no solution has no hint" {
+  expect hint_for(Game(puzzle_of("E2 D2", "DC", "E2 D1"))) is none
 }
 
 test "following the hints reaches par from any game" (song: u8, picks: List<u8>) {

@@ -43,6 +43,28 @@ pub fn shortest_finishes(puzzle: Puzzle) -> List<List<Finish>> {
   rows
 }
 
+// Looks up the shortest finish for a game that began with `opening`, in `shortest_finishes`' rows.
+pub fn finish_after(puzzle: Puzzle, opening: [Lever], rows: [List<Finish>]) -> Finish {
+  proved require are_shortest_from(puzzle, 0, rows)
+  claim if result is some(found) { can_finish(puzzle, opening, found) }
+  claim every other: List<Lever> {
+    if can_finish(puzzle, opening, other) { result is some(found) and found.size <= other.size }
+  }
+
+  position = puzzle.drum.position_left_by(opening)
+  place = match puzzle.judge(opening) {
+    :unfinished(rung) => rung
+    :solved => puzzle.tune.size
+    :astray(_) => return none
+  }
+
+  prove every other: List<Lever> {
+    can_finish(puzzle, opening, other) == finishes(puzzle, place, position, other)
+  }
+
+  rows[place][position]
+}
+
 fn shortest_finish(puzzle: Puzzle, place: Size, position: Size, rows: [List<Finish>]) -> Finish {
   proved require place <= puzzle.tune.size and are_shortest_from(puzzle, place + 1, rows)
   claim is_shortest(puzzle, place, position, result)
@@ -99,6 +121,10 @@ fn shortest_with(
 
 pub spec fn is_playable(puzzle: Puzzle, strikes: [Lever]) -> Bool {
   every lever in strikes { puzzle.levers.has(lever) }
+}
+
+pub spec fn can_finish(puzzle: Puzzle, opening: [Lever], rest: [Lever]) -> Bool {
+  is_playable(puzzle, rest) and is_solution(puzzle, opening + rest)
 }
 
 spec fn finishes(puzzle: Puzzle, place: Int, position: Int, strikes: [Lever]) -> Bool {
