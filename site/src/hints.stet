@@ -27,6 +27,9 @@ pub fn hint_for(game: Game) -> Hint? {
       or every strikes: List<Lever> { not can_finish(game.puzzle, [], strikes) }
   }
 
+  claim terminates
+  claim never panics
+
   finishes = shortest_finishes(game.puzzle)
   par = try finish_after(game.puzzle, [], finishes)?.size
   for kept in reverse 0..=game.strikes.size {

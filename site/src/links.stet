@@ -1,7 +1,8 @@
 // What follows the # in a song's address. A song from the songbook goes by its number. Any other is
 // written out in full, as "tune/drum/levers/title", so that a link needs no server.
+import ./drum { Lever }
 import ./notation { Written }
-import ./par { best_solution }
+import ./par { best_solution, can_finish }
 import ./puzzle { Puzzle }
 import ./songbook { Song, songs }
 
@@ -14,6 +15,10 @@ pub fn code_of(puzzle: Puzzle) -> Text {
 
 // Returns none if the address is damaged, or its puzzle can't be solved.
 pub fn song_at(fragment: Str) -> Song? {
+  claim if result is some(opened) {
+    any strikes: List<Lever> { can_finish(opened.puzzle, [], strikes) }
+  }
+
   song = if fragment.to_int() is some(number) {
     if not (1 <= number <= songs.size) { return none }
     songs[number - 1]

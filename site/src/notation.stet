@@ -25,6 +25,13 @@ pub fn write_tune(tune: [Note]) -> Text {
 }
 
 pub fn parse(written: Written) -> Puzzle? {
+  // The numbers are README.md's, so that a slip in a constant can't change the claim too.
+  claim if result is some(puzzle) {
+    1 <= puzzle.tune.size <= 48
+      and puzzle.drum.notches.size <= 32
+      and every bell: Bell { puzzle.levers.count(lever => lever.bell == bell) <= 3 }
+  }
+
   tune = try parse_tune(written.tune)
   drum = try parse_drum(written.drum)
   levers = try parse_levers(written.levers)

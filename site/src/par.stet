@@ -17,6 +17,9 @@ pub fn best_solution(puzzle: Puzzle) -> List<Lever>? {
     }
   }
 
+  claim terminates
+  claim never panics
+
   shortest_finishes(puzzle)[0][0]
 }
 

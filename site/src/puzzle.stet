@@ -36,6 +36,9 @@ pub fn Puzzle.judge(self, strikes: [Lever]) -> Verdict {
       and wanted.get(place) != heard[place]
   }
 
+  claim terminates
+  claim never panics
+
   notes = bells_of(@drum.perform(strikes))
   melody = @melody()
   for place, bell in notes {

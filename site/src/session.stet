@@ -70,8 +70,8 @@ pub fn strike(lever: Lever) {
   @wants_hint = false
   hush()
   run_machine()
-  if @verdict == :solved {
-    progress.record(@song.puzzle, @game.strikes.size)
+  if @game.verdict() == :solved {
+    progress.record(@game)
     ring_out(1400ms)
   }
 }
