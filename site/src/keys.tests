@@ -1,6 +1,6 @@
-import test_tabs { open_tab, wait }
+import test_tabs { css, open_tab, wait }
 import ./bell { Bell }
-import ./player { Ear, heard, marks, status, tally }
+import ./player { Ear, heard, marks, sounds, status, tally }
 import ./samples { puzzle_of }
 import ./speaker { Speaker }
 
@@ -8,6 +8,21 @@ test "every lever of the largest keyboard has a key of its own" {
   levers = Bell.all.map(bell => "{bell.letter}1 {bell.letter}2 {bell.letter}3").join("")
   puzzle = puzzle_of("C1", ".", levers)
   expect Set.of(puzzle.levers.map(lever => key_for(puzzle, lever))).size == 33
+}
+
+test "each key of the largest keyboard strikes the lever that shows it"
+    with test_tabs, Speaker = Ear {} {
+  levers = Bell.all.map(bell => "{bell.letter}3{bell.letter}1{bell.letter}2").join("")
+  tab = open_tab("/#C1C1/./{levers}")
+  shown = tab.texts(css(".baton kbd"))
+  expect shown.size == 33
+  for index, key in shown {
+    earlier = sounds()
+    tab.press(key.lower_ascii())
+    wait(1s)
+    expect sounds() == earlier + Bell.all[index / 3].letter + ".".repeat(1 + index % 3)
+    tab.press("backspace")
+  }
 }
 
 test "a song can be played with the keys that the page shows" with test_tabs, Speaker = Ear {} {

@@ -36,6 +36,47 @@ test "the best result is kept, and a worse or a spoiled one doesn't replace it" 
   }
 }
 
+test "two tabs that play at the same time keep each other's results" {
+  (first, second, third) = (open_tab("/#1"), open_tab("/#1"), open_tab("/#C1D1/D/C1"))
+  strike(first, "E8")
+  strike(second, "E3 E3 D1")
+  strike(first, "E8")
+  strike(third, "C1")
+  strike(second, "C1")
+  expect tally(second) == ["4", "2", "2"]
+  for tab in [first, third] { tab.reload() }
+
+  expect tally(first)[2] == "2" and tally(third)[2] == "1"
+}
+
+test "a tab that slept through another's result doesn't save over it" {
+  sleeper = open_tab("/#C1D1/D/C1")
+  other = open_tab("/#1", browser: "other")
+  strike(other, "E8 E8")
+  saved = other.stored(:local, "carillon-progress")
+  sleeper.store(:local, "carillon-progress", saved, is_heard: false)
+  strike(sleeper, "C1")
+  expect tally(open_tab("/#1"))[2] == "2"
+}
+
+test "a result that was saved earlier counts for just the same tune, drum and levers" {
+  tab = open_tab("/#C1D1/D/C1")
+  tab.store(:local, "carillon-progress", `{"fewest_strikes":{"C1D1/D/C1":1}}`)
+  expect tally(tab)[2] == "1"
+  for code in ["C1D2/D/C1", "C1D1/D./C1", "C1D1/D/C1D1"] {
+    tab.visit("/#{code}")
+    expect tally(tab) == ["0", "1", "–"]
+  }
+}
+
+test "the tune rings out even if its result can't be saved" {
+  tab = open_tab("/")
+  tab.set_storage_full(true)
+  strike(tab, "E8 E8")
+  wait(30s)
+  expect heard() == "EDCEDC".repeat(2)
+}
+
 test "the songbook shows each result, and opens a song" {
   tab = open_tab("/")
   strike(tab, "E3 E3 D1 C1")

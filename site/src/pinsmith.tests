@@ -1,3 +1,4 @@
+import ./links
 import ./notation
 import ./par { best_solution }
 
@@ -18,6 +19,16 @@ test "any tune becomes a puzzle that can be solved and put in a link" (
   expect puzzle.tune == tune
   expect best_solution(puzzle) is not none
   expect notation.parse(notation.write(puzzle)) == puzzle
+  for note in tune {
+    expect puzzle.levers_of(note.bell).size == if level == :fiendish { 3 } else { 2 }
+  }
+}
+
+test "the longest tunes, on one bell or on all, still fit a link after a second draft" {
+  bells = each(1, Bell.all.size)
+  tune = List.filled_by(each(46, 47, 48), i => Note { bell: Bell.all[i % bells], length: 1 })
+  puzzle = pinned(tune, each(Level.all), 1, rounds_for_a_draft + 100)
+  expect links.song_at(links.code_of(puzzle))?.puzzle.tune == tune
 }
 
 test "the drum takes over at least half of a real tune" {

@@ -58,6 +58,16 @@ test "notes are played back at the lengths that were chosen, until the workshop 
   expect heard() == "CDE" + "CD"
 }
 
+test "Mute silences the workshop too" {
+  tab = open_tab("/")
+  tab.click("Mute")
+  tab.click("Workshop")
+  tab.click("Add C")
+  tab.click("Play it")
+  wait(5s)
+  expect heard() == "" and marks(tab, ".draft .bead") == "C"
+}
+
 test "a half-written tune survives a reload, and can be brought back after Clear" {
   tab = compose(["C", "low A"])
   tab.reload()
