@@ -142,6 +142,16 @@ test "a preview waits for the drum to stop" {
   expect marks(tab, ".foreseen") == "E D C"
 }
 
+test "a preview doesn't follow the player to another song" {
+  tab = open_tab("/#2")
+  tab.click("Songbook")
+  tab.click(css(".contents li:nth-child(1) a"))
+  tab.hover("Strike E, 8 notches")
+  expect marks(tab, ".foreseen") == "E D C"
+  tab.back()
+  expect marks(tab, "h2") == "2. Three Blind Mice" and marks(tab, ".foreseen") == ""
+}
+
 test "a hint counts down the strikes to undo, then points at a lever until one is struck" {
   tab = open_tab("/")
   strike(tab, "E3 E3 D1")

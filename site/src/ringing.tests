@@ -11,6 +11,18 @@ test "strikes that come faster than the drum turns still sound each pin once, in
   expect Speaker.click.calls.size == 9
 }
 
+test "a strike that comes early waits its turn, and doesn't hurry the drum" {
+  tab = open_tab("/")
+  strike(tab, "E3 E3 D1")
+
+  // The notes are due after 0, 2, 4, 8 and 10 half beats of 130ms, and this looks between them.
+  wait(130ms)
+  for so_far in ["E", "ED", "EDC", "EDC", "EDCE", "EDCED"] {
+    expect heard() == so_far
+    wait(260ms)
+  }
+}
+
 test "winding back is silent, and a pin that never passed never sounds" {
   tab = open_tab("/")
   strike(tab, "E8")

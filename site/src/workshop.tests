@@ -58,6 +58,14 @@ test "notes are played back at the lengths that were chosen, until the workshop 
   expect heard() == "CDE" + "CD"
 }
 
+test "Stop it, or a change to the tune, cuts the playback short" {
+  tab = compose(["C", "D", "E"])
+  tab.click("Play it")
+  tab.click(each("Stop it", "Remove a note"))
+  wait(5s)
+  expect heard() == "CDE" + "C"
+}
+
 test "Mute silences the workshop too" {
   tab = open_tab("/")
   tab.click("Mute")
