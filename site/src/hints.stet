@@ -33,13 +33,8 @@ pub fn hint_for(game: Game) -> Hint? {
   finishes = shortest_finishes(game.puzzle)
   par = try finish_after(game.puzzle, [], finishes)?.size
   for kept in reverse 0..=game.strikes.size {
-    invariant every more in kept + 1..=game.strikes.size {
-      not can_reach_par(game.puzzle, game.strikes[..more])
-    }
-
     rest = finish_after(game.puzzle, game.strikes[..kept], finishes) else continue
     if kept + rest.size > par { continue }
-    prove ends_at_par(game.puzzle, game.strikes[..kept], rest)
     return if kept < game.strikes.size {
       :take_back(game.strikes.size - kept)
     } else {

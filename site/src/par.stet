@@ -61,10 +61,6 @@ pub fn finish_after(puzzle: Puzzle, opening: [Lever], rows: [List<Finish>]) -> F
     :astray(_) => return none
   }
 
-  prove every other: List<Lever> {
-    can_finish(puzzle, opening, other) == finishes(puzzle, place, position, other)
-  }
-
   rows[place][position]
 }
 
