@@ -86,6 +86,30 @@ test "a half-written tune survives a reload, and can be brought back after Clear
   expect marks(tab, ".draft .bead") == "C a"
 }
 
+test "notes that were added after Clear aren't lost by bringing the old tune back" {
+  tab = compose(["C", "D"])
+  for label in ["Clear", "Add G", "Add A", "Bring it back"] { tab.click(label) }
+
+  expect marks(tab, ".draft .bead") == "C D"
+  tab.click("Bring it back")
+  expect marks(tab, ".draft .bead") == "G A"
+}
+
+test "a tab that slept while another added notes doesn't save over them" {
+  sleeper = compose(["C"])
+  sleeper.store(:local, "carillon-draft", `"C2D2E2"`, is_heard: false)
+  sleeper.click("Add F")
+  expect marks(sleeper, ".draft .bead") == "C D E F"
+}
+
+test "a tune can be tapped out even if it can't be saved" {
+  tab = compose(["C"])
+  tab.set_storage_full(true)
+  for label in ["Add D", "Add E", "Remove a note", "Clear", "Bring it back"] { tab.click(label) }
+
+  expect marks(tab, ".draft .bead") == "C D"
+}
+
 test "a look at the workshop leaves the game in hand, and its drum turning" {
   tab = open_tab("/")
   strike(tab, "E8")
