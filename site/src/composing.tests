@@ -1,0 +1,66 @@
+// Makes generated changes to the workshop's tune, and checks that no notes go missing.
+import test_tabs { BrowserTab, css, open_tab }
+import ./player { Ear, marks }
+import ./speaker { Speaker }
+
+with test_tabs, Speaker = Ear {}
+
+type Change = add | remove | clear | start_from_song | bring_back(pick: u8) | add_in_another_tab
+type Changes = List<Change> where it.size <= 12
+
+// A tune is a letter for each note. `offered` has the tunes that can be brought back, oldest first.
+data Sitting { tab: BrowserTab, tune: Text = "", offered: List<Text> = [] }
+
+fn saved_form(tune: Str) -> Text { "\"{tune.bytes.map(letter => "{Char(letter)}2").join("")}\"" }
+
+fn Sitting.make(edit self, change: Change) {
+  match change {
+    :add => {
+      @tab.click("Add G")
+      @tune += "G"
+    }
+    :remove if @tab.is_enabled("Remove a note") => {
+      @tab.click("Remove a note")
+      @tune.truncate(@tune.size - 1)
+    }
+    :clear if @tab.is_enabled("Clear") => {
+      @tab.click("Clear")
+      @replace_tune("")
+    }
+    :start_from_song if @tab.is_visible("Or start from Scale") => {
+      @tab.click("Or start from Scale")
+      @replace_tune("CDE")
+    }
+    :bring_back(pick) if not @offered.is_empty() => {
+      index = Int(pick) % @offered.size
+      @tab.click(css(".toast:nth-child({index + 1}) button", text: "Bring it back"))
+      chosen = @offered.remove(index)
+      @replace_tune(chosen)
+    }
+    :add_in_another_tab => {
+      // This tab doesn't hear of it, so it goes on showing the old tune.
+      @tune += "A"
+      @tab.store(:local, "carillon-draft", saved_form(@tune), is_heard: false)
+      return
+    }
+    else => return
+  }
+
+  expect marks(@tab, ".draft .bead").replace(" ", "") == @tune
+  expect @tab.stored(:local, "carillon-draft") == saved_form(@tune)
+  expect @tab.count(css(".toast")) == @offered.size
+}
+
+fn Sitting.replace_tune(edit self, tune: Str) {
+  if not @tune.is_empty() { @offered.push(@tune) }
+  @tune = tune
+}
+
+test "notes leave the tune only by Remove a note, or with an offer to bring them back" (
+  changes: Changes,
+) {
+  set_time_limit(120s)
+  var sitting = Sitting { tab: open_tab("/#C2D2E2/DE/C2/Scale") }
+  sitting.tab.click("Workshop")
+  for change in changes { sitting.make(change) }
+}
