@@ -8,7 +8,7 @@ with test_tabs, Speaker = Ear {}
 type Change = add | remove | clear | start_from_song | bring_back(pick: u8) | add_in_another_tab
 type Changes = List<Change> where it.size <= 12
 
-// A tune is a letter for each note. `offered` has the tunes that can be brought back, oldest first.
+// A tune is a letter for each note. `offered` has the tunes that can be brought back, newest first.
 data Sitting { tab: BrowserTab, tune: Text = "", offered: List<Text> = [] }
 
 fn saved_form(tune: Str) -> Text { "\"{tune.bytes.map(letter => "{Char(letter)}2").join("")}\"" }
@@ -52,15 +52,23 @@ fn Sitting.make(edit self, change: Change) {
 }
 
 fn Sitting.replace_tune(edit self, tune: Str) {
-  if not @tune.is_empty() { @offered.push(@tune) }
+  if not @tune.is_empty() { @offered.insert(0, @tune) }
   @tune = tune
+}
+
+fn sit_through(changes: [Change]) {
+  var sitting = Sitting { tab: open_tab("/#C2D2E2/DE/C2/Scale") }
+  sitting.tab.click("Workshop")
+  for change in changes { sitting.make(change) }
 }
 
 test "notes leave the tune only by Remove a note, or with an offer to bring them back" (
   changes: Changes,
 ) {
   set_time_limit(120s)
-  var sitting = Sitting { tab: open_tab("/#C2D2E2/DE/C2/Scale") }
-  sitting.tab.click("Workshop")
-  for change in changes { sitting.make(change) }
+  sit_through(changes)
+}
+
+test "each of two offers brings back its own tune" {
+  sit_through([:start_from_song, :clear, :add, :clear, :bring_back(each(0, 1)), :bring_back(0)])
 }

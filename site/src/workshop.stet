@@ -14,6 +14,8 @@ pub const batches = 100
 
 const drafts = 6
 
+type Change = add(Note) | remove_last | replace(List<Note>)
+
 live saved_tune = storage.slot("carillon-draft", "")
 pub live tune = notation.parse_tune(@saved_tune.value) else []
 
@@ -31,25 +33,41 @@ pub fn close() {
   @is_open = false
 }
 
-pub fn set_tune(notes: [Note]) {
-  ringing.stop_reciting()
-  @saved_tune.set(notation.write_tune(notes))
-}
-
 pub fn add_note(bell: Bell, length: Length) {
-  if @tune.size >= most_notes { return }
-  set_tune(@tune + [Note { bell, length }])
-  ringing.ring(bell)
+  if change_tune(:add(Note { bell, length })).size < most_notes { ringing.ring(bell) }
 }
 
-pub fn remove_note() { set_tune(@tune[..max(0, @tune.size - 1)]) }
+pub fn remove_note() { _ = change_tune(:remove_last) }
 
-pub action clear() {
+// Offers to bring back the tune that was there, which in turn offers to bring back this one.
+pub action replace_tune(notes: List<Note>) {
   overlap if running
 
-  cleared = @tune
-  set_tune([])
-  if await toasts.show_with_button("The tune was cleared.", "Bring it back") { set_tune(cleared) }
+  var wanted = notes
+  loop {
+    notice = if wanted.is_empty() { "The tune was cleared." } else { "The tune was replaced." }
+    wanted = change_tune(:replace(wanted))
+    if wanted.is_empty() { return }
+    if not await toasts.show_with_button(notice, "Bring it back") { return }
+  }
+}
+
+// Changes the newest saved tune, which may be another tab's, and returns what that was.
+fn change_tune(change: Change) -> List<Note> {
+  ringing.stop_reciting()
+  @saved_tune.change(it => {
+    earlier = notation.parse_tune(it) else []
+    it = notation.write_tune(changed(earlier, change))
+    earlier
+  })
+}
+
+fn changed(notes: [Note], change: Change) -> List<Note> {
+  match change {
+    :add(note) => if notes.size < most_notes { notes + [note] } else { notes }
+    :remove_last => notes[..max(0, notes.size - 1)]
+    :replace(others) => others
+  }
 }
 
 pub fn toggle_recital() {

@@ -47,7 +47,7 @@ pub view Composer() {
 view Draft() {
   <div class="draft">
     if workshop.tune.is_empty() {
-      <button on.click={workshop.set_tune(session.song.puzzle.tune)}>
+      <button on.click={workshop.replace_tune(session.song.puzzle.tune)}>
         "Or start from {session.song.title}"
       </button>
     } else {
@@ -99,7 +99,7 @@ view Tools() {
       }
     </button>
     <button disabled={is_empty} on.click={workshop.remove_note()}>"Remove a note"</button>
-    <button disabled={is_empty} on.click={workshop.clear()}>"Clear"</button>
+    <button disabled={is_empty} on.click={workshop.replace_tune([])}>"Clear"</button>
   </div>
 }
 
