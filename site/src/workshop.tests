@@ -86,6 +86,14 @@ test "a half-written tune survives a reload, and can be brought back after Clear
   expect marks(tab, ".draft .bead") == "C a"
 }
 
+test "a tune's title survives a reload with it" {
+  tab = compose(["C"])
+  tab.type("Title", "For Ana")
+  tab.reload()
+  tab.click("Workshop")
+  expect tab.value("Title") == "For Ana"
+}
+
 test "notes that were added after Clear aren't lost by bringing the old tune back" {
   tab = compose(["C", "D"])
   for label in ["Clear", "Add G", "Add A", "Bring it back"] { tab.click(label) }
