@@ -19,6 +19,9 @@ type Change = add(Note) | remove_last | replace(List<Note>)
 live saved_tune = storage.slot("carillon-draft", "")
 pub live tune = notation.parse_tune(@saved_tune.value) else []
 
+live saved_title = storage.slot("carillon-title", "")
+pub live title = @saved_title.value
+
 pub var is_open = false
 pub var batches_done = 0
 
@@ -32,6 +35,8 @@ pub fn close() {
   ringing.stop_reciting()
   @is_open = false
 }
+
+pub fn set_title(text: Str) { @saved_title.set(text) }
 
 pub fn add_note(bell: Bell, length: Length) {
   if change_tune(:add(Note { bell, length })).size < most_notes { ringing.ring(bell) }
@@ -75,7 +80,7 @@ pub fn toggle_recital() {
 }
 
 // Opens the puzzle when it's ready. The work is done in batches, so that the page stays alive.
-pub action pin_drum(title: Text, level: Level) {
+pub action pin_drum(level: Level) {
   skip if running
 
   if @tune.size < fewest_notes { return }
@@ -89,5 +94,5 @@ pub action pin_drum(title: Text, level: Level) {
   written = notation.write(smith.best_puzzle())
   ringing.stop_reciting()
   @is_open = false
-  router.push("#{written.tune}/{written.drum}/{written.levers}/{title.trim()}")
+  router.push("#{written.tune}/{written.drum}/{written.levers}/{@title.trim()}")
 }

@@ -20,7 +20,6 @@ table NoteValue | label: Str | length: Length {
 }
 
 var note_value = NoteValue.medium
-var title = ""
 var level = Level.tricky
 
 pub view Composer() {
@@ -104,10 +103,10 @@ view Tools() {
 }
 
 view Order() {
-  <form class="order" on.submit={workshop.pin_drum(@title, @level)}>
+  <form class="order" on.submit={workshop.pin_drum(@level)}>
     <label>
       "Title"
-      <input maxlength={longest_title} placeholder="A Tune of Your Own" value={edit @title}/>
+      <input maxlength={longest_title} placeholder="A Tune of Your Own" value={workshop.title} on.input={workshop.set_title(value)}/>
     </label>
     <label>
       "Machine"
