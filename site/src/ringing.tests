@@ -96,6 +96,18 @@ test "Listen waits for the drum to stop" {
   expect heard() == "EDC" + "EDCEDC"
 }
 
+test "a Listen that has waited doesn't begin on top of the drum's last pin" {
+  tab = open_tab("/")
+  strike(tab, "E3")
+  tab.click("Listen")
+
+  // The last pin is due after four half beats of 130ms.
+  wait(600ms)
+  expect heard() == "EDC"
+  wait(10s)
+  expect heard() == "EDC" + "EDCEDC"
+}
+
 test "Stop calls off the listening, and leaves a strike's pins to play" {
   tab = open_tab("/")
   strike(tab, "E8")

@@ -66,6 +66,17 @@ test "Stop it, or a change to the tune, cuts the playback short" {
   expect heard() == "CDE" + "C"
 }
 
+test "Play it waits for the game's drum to stop" {
+  tab = compose(["G", "A", "B"])
+  tab.click("Close")
+  strike(tab, "E3 E3 D1")
+  for label in ["Workshop", "Play it"] { tab.click(label) }
+
+  expect tab.is_visible("Stop it")
+  wait(10s)
+  expect heard() == "GAB" + "EDCED" + "GAB"
+}
+
 test "Mute silences the workshop too" {
   tab = open_tab("/")
   tab.click("Mute")
