@@ -108,6 +108,34 @@ test "a Listen that has waited doesn't begin on top of the drum's last pin" {
   expect heard() == "EDC" + "EDCEDC"
 }
 
+type Request = first_playing | after_stop | in_workshop
+
+test "however a tune is asked for, and however the drum ends, its bells come one at a time" {
+  tab = open_tab("/")
+
+  // These end on a pin or a bare notch, with the tune unfinished, spoiled or solved.
+  strike(tab, each("E3", "E8", "E3 E3 D1 C2", "E3 C1", "E8 E3", "E8 E8"))
+  match each(Request.all) {
+    :first_playing => if tab.is_visible("Listen") { tab.click("Listen") }
+    :after_stop => {
+      if tab.is_visible("Listen") { tab.click("Listen") }
+      tab.click("Stop")
+      tab.click(css(".listen"))
+    }
+    :in_workshop => {
+      for label in ["Workshop", "Or start from Hot Cross Buns", "Play it"] { tab.click(label) }
+    }
+  }
+
+  for _ in 0..120 {
+    earlier = heard().size
+    wait(60ms)
+    expect heard().size <= earlier + 1
+  }
+
+  expect heard().size > 6 and heard().ends_with("EDCEDC")
+}
+
 test "Stop calls off the listening, and leaves a strike's pins to play" {
   tab = open_tab("/")
   strike(tab, "E8")

@@ -23,6 +23,9 @@ var wants_hint = false
 // The drum never stops while a strike has steps left to play.
 tested claim run_machine.running or @game.played == @game.steps.size
 
+// No tune is played while a strike's pins are ringing.
+tested claim if run_machine.running { ringing.recital_place is none and @peal is none }
+
 // The game that's judged is on the puzzle that's drawn, and only a solved one rings out.
 tested claim @game.puzzle == @song.puzzle
 tested claim if @peal is some(peal) { @verdict == :solved and peal.steps == @game.steps }
