@@ -4,6 +4,7 @@ import ./game { Game }
 import ./hints { hint_for }
 import ./par { best_solution }
 import ./progress
+import ./puzzle { Note }
 import ./ringing
 import ./score
 import ./songbook { Song, songs }
@@ -95,7 +96,16 @@ pub fn start_over() {
 
 // Plays the tune, by machine if it has been solved, or stops it if it's playing.
 pub fn toggle_performance() {
-  if @is_performing { hush() } else if @verdict == :solved { ring_out(0s) } else { listen() }
+  if @verdict == :solved and not @is_performing {
+    ring_out(0s)
+  } else {
+    toggle_recital(@song.puzzle.tune)
+  }
+}
+
+// Plays any tune as it's written, or stops the one that's playing.
+pub fn toggle_recital(tune: [Note]) {
+  if @is_performing { hush() } else { listen(tune) }
 }
 
 // Stops any playing that no strike is waiting for.
@@ -117,11 +127,17 @@ action run_machine() {
   }
 }
 
-action listen() {
+action listen(tune: List<Note>) {
   skip if running
 
-  await until not run_machine.running
-  ringing.recite(@song.puzzle.tune)
+  if run_machine.running {
+    await until not run_machine.running
+
+    // The drum stops just as its last pin rings, which mustn't be taken for part of the tune.
+    await sleep(800ms)
+  }
+
+  ringing.recite(tune)
 }
 
 action ring_out(breath: Duration) {

@@ -32,7 +32,7 @@ pub fn open() {
 
 pub fn close() {
   pin_drum.stop()
-  ringing.stop_reciting()
+  session.hush()
   @is_open = false
 }
 
@@ -59,7 +59,8 @@ pub action replace_tune(notes: List<Note>) {
 
 // Changes the newest saved tune, which may be another tab's, and returns what that was.
 fn change_tune(change: Change) -> List<Note> {
-  ringing.stop_reciting()
+  // An offer can be taken up after the workshop has closed, when it's the game's tune that plays.
+  if @is_open { session.hush() }
   @saved_tune.change(it => {
     earlier = notation.parse_tune(it) else []
     it = notation.write_tune(changed(earlier, change))
@@ -75,10 +76,6 @@ fn changed(notes: [Note], change: Change) -> List<Note> {
   }
 }
 
-pub fn toggle_recital() {
-  if ringing.recital_place is none { ringing.recite(@tune) } else { ringing.stop_reciting() }
-}
-
 // Opens the puzzle when it's ready. The work is done in batches, so that the page stays alive.
 pub action pin_drum(level: Level) {
   skip if running
@@ -92,7 +89,7 @@ pub action pin_drum(level: Level) {
   }
 
   written = notation.write(smith.best_puzzle())
-  ringing.stop_reciting()
+  session.hush()
   @is_open = false
   router.push("#{written.tune}/{written.drum}/{written.levers}/{@title.trim()}")
 }

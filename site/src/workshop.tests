@@ -77,6 +77,24 @@ test "Play it waits for the game's drum to stop" {
   expect heard() == "GAB" + "EDCED" + "GAB"
 }
 
+test "a playback that's waiting for the drum can be called off" {
+  tab = open_tab("/")
+  strike(tab, "E8")
+  for label in ["Workshop", "Or start from Hot Cross Buns", "Play it"] { tab.click(label) }
+
+  tab.click(each("Stop it", "Remove a note", "Close"))
+  wait(10s)
+  expect heard() == "EDC"
+}
+
+test "bringing a tune back after the workshop has closed leaves the game's tune playing" {
+  tab = compose(["G"])
+  for label in ["Clear", "Close", "Listen", "Bring it back"] { tab.click(label) }
+
+  wait(10s)
+  expect heard() == "G" + "EDCEDC"
+}
+
 test "Mute silences the workshop too" {
   tab = open_tab("/")
   tab.click("Mute")

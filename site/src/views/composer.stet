@@ -90,8 +90,8 @@ view Tools() {
         </button>
       }
     </div>
-    <button class="end" disabled={is_empty} on.click={workshop.toggle_recital()}>
-      if ringing.recital_place is none {
+    <button class="end" disabled={is_empty} on.click={session.toggle_recital(workshop.tune)}>
+      if not session.is_performing {
         <Icon name={icons.play}/>"Play it"
       } else {
         <Icon name={icons.square}/>"Stop it"
