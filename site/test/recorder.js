@@ -6,6 +6,7 @@ window.recorders = [];
 window.AudioContext = class extends OfflineAudioContext {
   #began = performance.now();
   #suspendedAt = null;
+  #call = null;
 
   constructor() {
     super(2, LONGEST_RECORDING, SAMPLE_RATE);
@@ -24,7 +25,14 @@ window.AudioContext = class extends OfflineAudioContext {
     this.#suspendedAt ??= performance.now();
   }
 
+  // A phone takes the sound away for a call, and a page that asks for it back has to wait.
+  takeCall(seconds) {
+    this.suspend();
+    this.#call = new Promise((hangUp) => setTimeout(hangUp, 1000 * seconds));
+  }
+
   async resume() {
+    await this.#call;
     if (this.#suspendedAt !== null) this.#began += performance.now() - this.#suspendedAt;
     this.#suspendedAt = null;
   }

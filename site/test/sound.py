@@ -70,6 +70,14 @@ class SoundTest(unittest.TestCase):
         tab.wait(3)
         self.assertEqual(ear.names(tab.recording()), "gabCDEFGABc")
 
+    def test_the_bells_missed_during_a_call_do_not_crash_out_together_after_it(self):
+        tab = self.open("#12")
+        tab.click("Listen")
+        tab.wait(1)
+        tab.run("recorders[0].takeCall(20)")
+        tab.wait(22)
+        self.assertLess(ear.peak(tab.recording()), 1.0)
+
     def test_a_browser_with_no_web_audio_can_still_play(self):
         tab = self.open("#1", prelude="delete window.AudioContext")
         tab.click("Strike E, 8 notches")
