@@ -78,6 +78,27 @@ class SoundTest(unittest.TestCase):
         tab.wait(22)
         self.assertLess(ear.peak(tab.recording()), 1.0)
 
+    def test_whatever_a_call_interrupts_goes_on_in_order_with_only_a_gap(self):
+        strikes = ["Strike low G, 5 notches", "Strike F, 4 notches"]
+
+        # These are Listen, the drum and the peal. Each call begins after the second note and ends
+        # just after the sixth was due, or else outlasts all that there is to play.
+        for labels, begins, length, expected in [
+            (["Listen"], 1.3, 3.2, "ga" + "EFGABc"),
+            (["Listen"], 1.3, 30, "ga"),
+            (strikes, 0.8, 1.9, "ga" + "EFGABc" + "gabCDEFGABc"),
+            (strikes, 0.8, 30, "ga"),
+            (strikes, 8.3, 3.2, "gabCDEFGABc" + "ga" + "EFGABc"),
+            (strikes, 8.3, 30, "gabCDEFGABc" + "ga"),
+        ]:
+            with self.subTest(labels=labels, begins=begins, length=length):
+                tab = self.open(SCALE)
+                tab.click(*labels)
+                tab.wait(begins)
+                tab.run(f"recorders[0].takeCall({length})")
+                tab.wait(max(length + 1, 17 - begins))
+                self.assertEqual(ear.names(tab.recording()), expected)
+
     def test_a_browser_with_no_web_audio_can_still_play(self):
         tab = self.open("#1", prelude="delete window.AudioContext")
         tab.click("Strike E, 8 notches")
