@@ -13,12 +13,12 @@ pub data WebAudio {}
 pub WebAudio is Speaker {
   fn ring(self, bell: Bell) {
     rig = switched_on() else return
-    rig.play(rig.bell, bronze.playback_rate(bell), F64(bell.semitones - 3) / 18.0)
+    ring_when_awake(rig, bell)
   }
 
   fn click(self) {
     rig = switched_on() else return
-    rig.play(rig.click, 1.0, -0.4)
+    if rig.context.state == :running { rig.play(rig.click, 1.0, -0.4) }
   }
 }
 
@@ -29,16 +29,21 @@ var built: Rig? = none
 
 fn switched_on() -> Rig? {
   if @built is none and window.supports("AudioContext") { @built = Rig.new(AudioContext()) }
-  rig = try @built
-  if rig.context.state != :running { resume(rig.context) }
-  rig
+  @built
 }
 
-// A phone suspends the sound for a call, or when the page is put away.
-action resume(context: AudioContext) {
-  overlap if running
+// A phone suspends the sound for a call, or when the page is put away. All that's started meanwhile
+// would sound at once when it woke, so only the latest bell waits, and not for long.
+action ring_when_awake(rig: Rig, bell: Bell) {
+  restart if running
 
-  await context.resume() catch _ { return }
+  if rig.context.state != :running {
+    due = Clock.monotonic()
+    await rig.context.resume() catch _ { return }
+    if Clock.monotonic() - due > 1s { return }
+  }
+
+  rig.play(rig.bell, bronze.playback_rate(bell), F64(bell.semitones - 3) / 18.0)
 }
 
 fn Rig.new(context: AudioContext) -> Rig {
