@@ -79,24 +79,24 @@ class SoundTest(unittest.TestCase):
         self.assertLess(ear.peak(tab.recording()), 1.0)
 
     def test_whatever_a_call_interrupts_goes_on_in_order_with_only_a_gap(self):
-        strikes = ["Strike low G, 5 notches", "Strike F, 4 notches"]
+        strike = "Strike C, 4 notches"
 
-        # These are Listen, the drum and the peal. Each call begins after the second note and ends
-        # just after the sixth was due, or else outlasts all that there is to play.
-        for labels, begins, length, expected in [
-            (["Listen"], 1.3, 3.2, "ga" + "EFGABc"),
-            (["Listen"], 1.3, 30, "ga"),
-            (strikes, 0.8, 1.9, "ga" + "EFGABc" + "gabCDEFGABc"),
-            (strikes, 0.8, 30, "ga"),
-            (strikes, 8.3, 3.2, "gabCDEFGABc" + "ga" + "EFGABc"),
-            (strikes, 8.3, 30, "gabCDEFGABc" + "ga"),
+        # These are Listen, the drum and the peal. Each call begins after the first note and ends
+        # just after the fourth was due, or else outlasts all that there is to play.
+        for label, begins, length, expected in [
+            ("Listen", 0.4, 2.35, "C" + "FG"),
+            ("Listen", 0.4, 10, "C"),
+            (strike, 0.3, 1.35, "C" + "FG" + "CDEFG"),
+            (strike, 0.3, 10, "C"),
+            (strike, 4.3, 2.35, "CDEFG" + "C" + "FG"),
+            (strike, 4.3, 10, "CDEFG" + "C"),
         ]:
-            with self.subTest(labels=labels, begins=begins, length=length):
-                tab = self.open(SCALE)
-                tab.click(*labels)
+            with self.subTest(label=label, begins=begins, length=length):
+                tab = self.open("#C4D4E4F4G4/DEFG/C4")
+                tab.click(label)
                 tab.wait(begins)
                 tab.run(f"recorders[0].takeCall({length})")
-                tab.wait(max(length + 1, 17 - begins))
+                tab.wait(max(length + 1, 8 - begins))
                 self.assertEqual(ear.names(tab.recording()), expected)
 
     def test_a_browser_with_no_web_audio_can_still_play(self):
