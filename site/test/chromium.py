@@ -47,6 +47,7 @@ def find_program():
 def launch():
     with tempfile.TemporaryDirectory(ignore_cleanup_errors=True) as profile:
         flags = ["--headless", "--remote-debugging-pipe", f"--user-data-dir={profile}"]
+        flags.append("--autoplay-policy=document-user-activation-required")  # As on a desktop.
         if os.geteuid() == 0:
             flags.append("--no-sandbox")  # Chromium has no sandbox for root.
 
@@ -125,6 +126,11 @@ class Tab:
                 "[...document.querySelectorAll('button')]"
                 f".find(it => (it.ariaLabel ?? it.textContent) == {json.dumps(label)}).click()"
             )
+
+    def press(self, key):
+        """Unlike `click`, this counts with the browser as a person's doing."""
+        for kind in ["keyDown", "keyUp"]:
+            self.send("Input.dispatchKeyEvent", type=kind, key=key)
 
     def wait(self, seconds):
         self.send("Emulation.setVirtualTimePolicy", policy="advance", budget=1000 * seconds)

@@ -1,12 +1,23 @@
 #!/usr/bin/env -S python3 -B
 """Plays the built page in Chromium, and listens to the samples that would reach the sound card."""
 import os
+import time
 import unittest
 
 import chromium
 import ear
 
 SCALE = "#g4a4b4C4D4E4F4G4A4B4c4/abCDEGABc/g5F4"
+
+# Leaves the browser's own audio in place, and notes its state as each sound is started.
+EAVESDROPPER = """
+    window.states = [];
+    const start = AudioBufferSourceNode.prototype.start;
+    AudioBufferSourceNode.prototype.start = function () {
+      states.push(this.context.state);
+      start.apply(this, arguments);
+    };
+"""
 
 
 class SoundTest(unittest.TestCase):
@@ -98,6 +109,20 @@ class SoundTest(unittest.TestCase):
                 tab.run(f"recorders[0].takeCall({length})")
                 tab.wait(max(length + 1, 8 - begins))
                 self.assertEqual(ear.names(tab.recording()), expected)
+
+    def test_a_key_press_is_heard_though_the_browser_allowed_no_sound_before_it(self):
+        tab = self.open("#1", prelude=EAVESDROPPER)
+        tab.click("Listen")
+        tab.wait(5)
+        self.assertEqual(tab.run("states"), [])
+        tab.press("e")
+
+        # The browser's audio wakes in real time, and not by the page's clock.
+        deadline = time.monotonic() + 60
+        while not tab.run("states") and time.monotonic() < deadline:
+            time.sleep(0.5)
+            tab.wait(0.001)
+        self.assertEqual(tab.run("states"), ["running"])
 
     def test_a_browser_with_no_web_audio_can_still_play(self):
         tab = self.open("#1", prelude="delete window.AudioContext")
