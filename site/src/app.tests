@@ -181,6 +181,15 @@ test "the largest song fits a phone and a small laptop, with no lever under the 
   }
 }
 
+test "a lever that's reached by Tab isn't hidden under the controls" {
+  tab = open_tab("/#12")
+  tab.resize(1280, 560)
+  tab.focus("Strike low G, 3 notches")
+  tab.press("tab")
+  expect tab.is_focused("Strike low G, 6 notches")
+  expect not tab.bounding_box(css(":focus")).overlaps(tab.bounding_box(css(".controls")))
+}
+
 test "random play never panics, or breaks the claims in session.stet" {
   set_time_limit(120s)
   open_tab(each("/", "/#9")).run_random_steps(120)
