@@ -1,4 +1,5 @@
 import test_tabs { BoundingBox, BrowserTab, css, open_tab, wait }
+import ./bell { Bell }
 import ./player { Ear, marks, status, strike, tally }
 import ./speaker { Speaker }
 
@@ -188,6 +189,24 @@ test "a lever that's reached by Tab isn't hidden under the controls" {
   tab.press("tab")
   expect tab.is_focused("Strike low G, 6 notches")
   expect not tab.bounding_box(css(":focus")).overlaps(tab.bounding_box(css(".controls")))
+}
+
+test "in any window, Tab brings each control of the largest puzzle into full view" {
+  set_time_limit(120s)
+  levers = Bell.all.map(bell => "{bell.letter}1{bell.letter}2{bell.letter}3").join("")
+  tab = open_tab("/#{"C1".repeat(48)}/{".".repeat(32)}/{levers}/{"W".repeat(40)}")
+  (width, height) = each((320, 568), (390, 800), (740, 360), (800, 600), (1280, 800))
+  tab.resize(width, height)
+
+  // The masthead's four buttons, Listen and 33 levers come before the bar.
+  for _ in 0..38 {
+    tab.press("tab")
+    focused = tab.bounding_box(css(":focus"))
+    expect 0.0 <= focused.y and focused.y + focused.height <= tab.bounding_box(css(".controls")).y
+  }
+
+  tab.press("tab")
+  expect tab.is_focused("Hint")
 }
 
 test "random play never panics, or breaks the claims in session.stet" {
