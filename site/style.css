@@ -23,6 +23,9 @@
   --popover: #23274d;
 }
 
+/* The bar of controls sticks to the window's foot, and would otherwise cover what has the focus. */
+html { scroll-padding-bottom: 130px; }
+
 body {
   min-height: 100dvh;
   background: linear-gradient(#0b0e26, #1e2250 45%, #4a3566 78%, #a55f5e) fixed #0b0e26;
@@ -43,6 +46,7 @@ dialog { margin-top: min(7vh, 4vw); width: min(820px, 100vw - 16px); max-width: 
 
 @media (max-width: 760px) {
   :root { --pier: 4px; }
+  html { scroll-padding-bottom: 200px; }
   .page { padding-inline: 8px; }
   .masthead { min-height: 46px; }
   h1 { font-size: 18px; }
