@@ -106,7 +106,12 @@ view Order() {
   <form class="order" on.submit={workshop.pin_drum(@level)}>
     <label>
       "Title"
-      <input maxlength={longest_title} placeholder="A Tune of Your Own" value={workshop.title} on.input={workshop.set_title(value)}/>
+      <input
+        maxlength={longest_title}
+        placeholder="A Tune of Your Own"
+        value={workshop.title}
+        on.input={workshop.set_title(value)}
+      />
     </label>
     <label>
       "Machine"
