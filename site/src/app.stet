@@ -2,6 +2,7 @@
 import icons { Icon }
 import site
 import widgets/toasts
+import ./game { Game }
 import ./navigation
 import ./ringing
 import ./score
@@ -21,12 +22,13 @@ with Speaker = WebAudio {}
 
 const config = site.Config { base: "./" }
 
-// Only the keys, the bar of controls and a new address can take strikes away. No dialog can.
+// Only the keys, the bar of controls and a new address can undo a strike or start over.
+claim never uses Game.take_back except [session.undo]
 claim never uses session.undo except [keys.press, controls.Controls]
 claim never uses session.start_over except [keys.press, controls.Controls, session.open]
 claim never uses session.open except [navigation.follow_address]
 
-// No sound goes around Mute.
+// Only the two functions that obey Mute use the loudspeaker's port.
 claim never uses Speaker except [ringing.ring, ringing.sound]
 
 var shows_songbook = false

@@ -66,12 +66,16 @@ pub fn Drum.perform(self, strikes: [Lever]) -> List<Step> {
   // However the turning is split among strikes, no notch is skipped, repeated or out of order.
   claim result.filter(step => step is :notch(_)) == passing(self, 0, travel(strikes))
 
+  // Each lever goes down just before its own notches, whatever is struck later.
+  claim result == movements(self, strikes)
+
   var steps = List<Step>(), position: Size = 0
   for at, lever in strikes {
     invariant bells_of(steps) + music(self, position, strikes[at..]) == music(self, 0, strikes)
     invariant steps.size == at + travel(strikes[..at])
     invariant position == travel(strikes[..at]) % @notches.size
     invariant steps.filter(step => step is :notch(_)) == passing(self, 0, travel(strikes[..at]))
+    invariant steps == movements(self, strikes[..at])
 
     proof turns_join(self, travel(strikes[..at]), lever.turn)
     steps.extend(@steps_of(position, lever))
@@ -89,6 +93,13 @@ spec fn passing(drum: Drum, position: Int, count: Int) -> [Step] {
 
   range_list(0, count)
     .map(offset => Step.notch(drum.notches[(position + offset) % drum.notches.size]))
+}
+
+pub spec fn movements(drum: Drum, strikes: [Lever]) -> [Step] {
+  lever = strikes.last() else return []
+  earlier = strikes[..strikes.size - 1]
+  position = travel(earlier) % drum.notches.size
+  movements(drum, earlier) + [Step.strike(lever)] + passing(drum, position, lever.turn)
 }
 
 // The notes that `strikes` ring, when the drum starts at `position`.

@@ -1,7 +1,7 @@
 // One attempt at a puzzle. A strike counts at once, but the machine takes time to play it, so a
 // quick player gets ahead of the bells. `played` says how far the machine has got.
 import ./bell { Bell }
-import ./drum { Lever, Step, bells_of, music }
+import ./drum { Lever, Step, bells_of, movements, music }
 import ./par { can_finish, is_playable }
 import ./puzzle { Puzzle, Verdict, is_right_so_far, is_solution }
 
@@ -14,6 +14,7 @@ pub type Game {
   // Only the puzzle's own levers are struck, so no game can beat par.
   claim is_playable(@puzzle, @strikes)
   claim @steps == @puzzle.drum.perform(@strikes)
+  claim @steps == movements(@puzzle.drum, @strikes)
   claim @played <= @steps.size
 
 pub fn Game.new(puzzle: Puzzle) -> Game {
@@ -26,6 +27,14 @@ pub fn Game.verdict(self) -> Verdict {
   // The claims of `strike` call this, so a slip here would otherwise hide from them.
   claim (result == :solved) == is_solution(@puzzle, @strikes)
   claim (result is :astray(_)) == not is_right_so_far(@puzzle, @strikes)
+
+  // The page names the next note or the wrong one from this, and not from `judge`.
+  spec heard = music(@puzzle.drum, 0, @strikes)
+  spec wanted = @puzzle.tune.map(note => note.bell)
+  claim if result is :unfinished(rung) { rung == heard.size }
+  claim if result is :astray(place) {
+    place < heard.size and heard[..place].is_prefix_of(wanted) and wanted.get(place) != heard[place]
+  }
 
   @puzzle.judge(@strikes)
 }
@@ -82,6 +91,9 @@ pub fn Game.strike(edit self, lever: Lever) -> Bool {
   claim @strikes == if result { old @strikes + [lever] } else { old @strikes }
   claim @played == old @played and @puzzle == old @puzzle
 
+  // The machine may be partway through the steps, so to move one would repeat a pin or skip it.
+  claim (old @steps).is_prefix_of(@steps)
+
   if not @puzzle.levers.has(lever) or @verdict() is not :unfinished(_) { return false }
   @strikes.push(lever)
   @steps = @puzzle.drum.perform(@strikes)
@@ -91,6 +103,7 @@ pub fn Game.strike(edit self, lever: Lever) -> Bool {
 pub fn Game.take_back(edit self) {
   claim @strikes == (old @strikes)[..max(0, old @strikes.size - 1)]
   claim @played == min(old @played, @steps.size) and @puzzle == old @puzzle
+  claim @steps.is_prefix_of(old @steps)
 
   _ = @strikes.pop()
   @steps = @puzzle.drum.perform(@strikes)
