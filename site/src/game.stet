@@ -81,7 +81,8 @@ pub fn Game.is_stuck(self) -> Bool {
 // The lever whose turn the drum is in the middle of.
 pub fn Game.lever_down(self) -> Lever? {
   if @steps.get(@played) is not some(:notch(_)) { return none }
-  :strike(lever) = try @played_steps().last_where(step => step is :strike(_)) else return none
+  some(:strike(lever)) = @played_steps().last_where(step => step is :strike(_))
+    else panic("a notch passes only after a strike")
   lever
 }
 

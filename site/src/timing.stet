@@ -14,7 +14,8 @@ const idle_notch = 70ms
 // among the steps from it to the next note.
 pub fn pause_after_step(game: Game, tempo: Tempo) -> Duration {
   played = game.played_steps()
-  last_note = played.find_last_where(step => step.bell() is not none) else return 0s
+  last_note = played.find_last_where(step => step.bell() is not none)
+    else panic("the first step rings a bell")
   to_next_note =
     game.steps[game.played..].find_where(step => step.bell() is not none) else return idle_notch
 
