@@ -139,6 +139,13 @@ test "a tab that slept while another added notes doesn't save over them" {
   expect marks(sleeper, ".draft .bead") == "C D E F"
 }
 
+test "a tab that slept while another filled the tune adds nothing to it" {
+  sleeper = compose([])
+  sleeper.store(:local, "carillon-draft", "\"{"C1".repeat(48)}\"", is_heard: false)
+  sleeper.click("Add F")
+  expect marks(sleeper, ".draft .bead") == "C ".repeat(48).trim() and heard() == ""
+}
+
 test "a tune can be tapped out even if it can't be saved" {
   tab = compose(["C"])
   tab.set_storage_full(true)
