@@ -113,3 +113,16 @@ test "a broken link says so" {
   expect tab.has_text(css(".toast"), "That link has no tune that can be played")
   expect marks(tab, "h2") == "1. Hot Cross Buns"
 }
+
+test "a link that's cut among its levers, or just after them, is refused" {
+  tab = open_tab("/#E2D2C4E2D2C4/D.C...../C1C2D1D4{each("E3", "E3E8")}")
+  expect marks(tab, "h2") == "1. Hot Cross Buns"
+  expect tab.has_text(css(".toast"), "That link has no tune that can be played")
+}
+
+test "a link that has lost only its title, or some of it, still opens" {
+  (ending, title) = each(("Buns", "Buns"), ("Bu", "Bu"), ("", "A Tune of Your Own"))
+  tab = open_tab("/#E2D2C4E2D2C4/D.C...../C1C2D1D4E3E8/{ending}")
+  expect marks(tab, "h2") == title and tally(tab) == ["0", "2", "–"]
+  expect marks(tab, ".toast") == ""
+}

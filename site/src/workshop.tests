@@ -34,6 +34,15 @@ test "a composed tune becomes a puzzle that a friend can open and solve" {
   expect status(friend).starts_with("Par!")
 }
 
+test "the link of a tune with no title ends in the usual one" {
+  set_time_limit(120s)
+  tab = compose(["C", "D", "E", "C", "D", "E"])
+  tab.type("Title", each("", "  "))
+  tab.click("Pin the drum")
+  wait(5s)
+  expect tab.address().ends_with("/A%20Tune%20of%20Your%20Own")
+}
+
 test "a tune that's too short can't be pinned, and a full one takes no more" {
   tab = compose(["C", "D", "E", "F", "G", "A"])
   expect tab.is_enabled("Pin the drum")
