@@ -41,3 +41,12 @@ fn written_song(fragment: Str) -> Song? {
     puzzle,
   }
 }
+
+// Wherever a written-out link is cut, what's left is refused or is read as the same puzzle.
+pub proof fn cutting_changes_no_puzzle(whole: Str, cut: Str) {
+  require cut.bytes.is_prefix_of(whole.bytes)
+  claim if written_song(cut) is some(opened) { written_song(whole)?.puzzle == opened.puzzle }
+
+  parts_three(whole.bytes, '/')
+  parts_three(cut.bytes, '/')
+}

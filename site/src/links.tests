@@ -18,4 +18,12 @@ test "a link that's cut short, or can't be solved, opens nothing" {
   expect song_at(each("C2/.", "C2/./", "C2/./C", "C2/D/C1")) is none
 }
 
+test "wherever a link is cut, it's refused or opens the same puzzle" {
+  song = each(songs)
+  link = "{code_of(song.puzzle)}/3/4 time"
+  for end in 0..=link.size {
+    if song_at(link[..end]) is some(opened) { expect opened.puzzle == song.puzzle }
+  }
+}
+
 test "no address makes it panic" (fragment: Text) { _ = song_at(fragment) }
