@@ -167,7 +167,7 @@ test "a hint counts down the strikes to undo, then points at a lever until one i
 }
 
 test "a dead end is announced" {
-  tab = open_tab("/#C2D2/..E/C1C2D1")
+  tab = open_tab("/#C2D2/..E/C1C2D1/")
   strike(tab, "C2")
   expect status(tab) == "A dead end: every lever would ring a wrong note. Undo a strike."
 }

@@ -13,7 +13,7 @@ test "every lever of the largest keyboard has a key of its own" {
 test "each key of the largest keyboard strikes the lever that shows it"
     with test_tabs, Speaker = Ear {} {
   levers = Bell.all.map(bell => "{bell.letter}3{bell.letter}1{bell.letter}2").join("")
-  tab = open_tab("/#C1C1/./{levers}")
+  tab = open_tab("/#C1C1/./{levers}/")
   shown = tab.texts(css(".baton kbd"))
   expect shown.size == 33
   for index, key in shown {

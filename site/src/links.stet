@@ -7,10 +7,20 @@ import ./puzzle { Puzzle }
 import ./songbook { Song, songs }
 
 pub const longest_title = 40
+pub const usual_title = "A Tune of Your Own"
 
 pub fn code_of(puzzle: Puzzle) -> Text {
   written = notation.write(puzzle)
   "{written.tune}/{written.drum}/{written.levers}"
+}
+
+fn title_from(text: Str) -> Text {
+  if text.is_blank() { usual_title } else { text.trim().first_chars(longest_title) }
+}
+
+pub fn address_of(puzzle: Puzzle, title: Str) -> Href {
+  written = notation.write(puzzle)
+  "#{written.tune}/{written.drum}/{written.levers}/{title_from(title)}"
 }
 
 // Returns none if the address is damaged, or its puzzle can't be solved.
@@ -32,11 +42,12 @@ pub fn song_at(fragment: Str) -> Song? {
 
 fn written_song(fragment: Str) -> Song? {
   parts = fragment.split('/').list()
-  [tune, drum, levers, ..] = parts else return none
+
+  // Only the slash after the levers shows that none of them was cut off.
+  [tune, drum, levers, _, ..] = parts else return none
   puzzle = try notation.parse(Written { tune, drum, levers })
-  title = parts[3..].join("/").trim().first_chars(longest_title)
   Song {
-    title: if title.is_empty() { "A Tune of Your Own" } else { title },
+    title: title_from(parts[3..].join("/")),
     tip: "This one was pinned in the workshop. Send a friend its link, and see who finds par.",
     puzzle,
   }

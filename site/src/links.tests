@@ -5,17 +5,20 @@ test "songs are numbered from 1" {
 }
 
 test "every puzzle of the songbook survives being written into a link" {
-  for song in songs { expect song_at(code_of(song.puzzle))?.puzzle == song.puzzle }
+  for song in songs {
+    expect song_at("{code_of(song.puzzle)}/")?.puzzle == song.puzzle
+  }
 }
 
 test "a title may have slashes, be missing or be too long" {
   expect song_at("C2/./C1/3/4 time")?.title == "3/4 time"
-  expect song_at(each("C2/./C1", "C2/./C1/ "))?.title == "A Tune of Your Own"
+  expect song_at(each("C2/./C1/", "C2/./C1/ "))?.title == "A Tune of Your Own"
   expect song_at("C2/./C1/{"é".repeat(99)}")?.title == "é".repeat(40)
 }
 
 test "a link that's cut short, or can't be solved, opens nothing" {
-  expect song_at(each("C2/.", "C2/./", "C2/./C", "C2/D/C1")) is none
+  expect song_at(each("C2/.", "C2/./", "C2/./C", "C2/./C1", "C2/.//", "C2/./C/", "C2/D/C1/"))
+    is none
 }
 
 test "wherever a link is cut, it's refused or opens the same puzzle" {

@@ -37,7 +37,7 @@ test "the best result is kept, and a worse or a spoiled one doesn't replace it" 
 }
 
 test "two tabs that play at the same time keep each other's results" {
-  (first, second, third) = (open_tab("/#1"), open_tab("/#1"), open_tab("/#C1D1/D/C1"))
+  (first, second, third) = (open_tab("/#1"), open_tab("/#1"), open_tab("/#C1D1/D/C1/"))
   strike(first, "E8")
   strike(second, "E3 E3 D1")
   strike(first, "E8")
@@ -50,7 +50,7 @@ test "two tabs that play at the same time keep each other's results" {
 }
 
 test "a tab that slept through another's result doesn't save over it" {
-  sleeper = open_tab("/#C1D1/D/C1")
+  sleeper = open_tab("/#C1D1/D/C1/")
   other = open_tab("/#1", browser: "other")
   strike(other, "E8 E8")
   saved = other.stored(:local, "carillon-progress")
@@ -60,11 +60,11 @@ test "a tab that slept through another's result doesn't save over it" {
 }
 
 test "a result that was saved earlier counts for just the same tune, drum and levers" {
-  tab = open_tab("/#C1D1/D/C1")
+  tab = open_tab("/#C1D1/D/C1/")
   tab.store(:local, "carillon-progress", `{"fewest_strikes":{"C1D1/D/C1":1}}`)
   expect tally(tab)[2] == "1"
   for code in ["C1D2/D/C1", "C1D1/D./C1", "C1D1/D/C1D1"] {
-    tab.visit("/#{code}")
+    tab.visit("/#{code}/")
     expect tally(tab) == ["0", "1", "–"]
   }
 }
@@ -109,7 +109,7 @@ test "a link brings its own puzzle, whose par is searched for" {
 }
 
 test "a broken link says so" {
-  tab = open_tab(each("/#99", "/#C2/D/C1"))
+  tab = open_tab(each("/#99", "/#C2/D/C1/"))
   expect tab.has_text(css(".toast"), "That link has no tune that can be played")
   expect marks(tab, "h2") == "1. Hot Cross Buns"
 }
@@ -118,6 +118,11 @@ test "a link that's cut among its levers, or just after them, is refused" {
   tab = open_tab("/#E2D2C4E2D2C4/D.C...../C1C2D1D4{each("E3", "E3E8")}")
   expect marks(tab, "h2") == "1. Hot Cross Buns"
   expect tab.has_text(css(".toast"), "That link has no tune that can be played")
+}
+
+test "a link that's cut in the middle of a title's letter still opens" {
+  tab = open_tab("/#C1D1/D/C1/f{each("%", "%C", "%C3", "%C3%B")}")
+  expect marks(tab, ".bead") == "C D" and marks(tab, ".toast") == ""
 }
 
 test "a link that has lost only its title, or some of it, still opens" {

@@ -28,7 +28,7 @@ test "the longest tunes, on one bell or on all, still fit a link after a second 
   bells = each(1, Bell.all.size)
   tune = List.filled_by(each(46, 47, 48), i => Note { bell: Bell.all[i % bells], length: 1 })
   puzzle = pinned(tune, each(Level.all), 1, rounds_for_a_draft + 100)
-  expect links.song_at(links.code_of(puzzle))?.puzzle.tune == tune
+  expect links.song_at("{links.code_of(puzzle)}/")?.puzzle.tune == tune
 }
 
 test "the drum takes over at least half of a real tune" {

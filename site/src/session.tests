@@ -43,7 +43,7 @@ data Trial { tab: BrowserTab, sample: Sample, model: Model, sounds_checked: Size
 
 fn Trial.new(sample: Sample) -> Trial {
   tune = sample.tune.bytes.map(letter => "{Char(letter)}2").join("")
-  tab = open_tab("/#{tune}/{sample.drum}/{sample.levers}")
+  tab = open_tab("/#{tune}/{sample.drum}/{sample.levers}/")
   Trial { tab, sample, model: Model { tune: sample.tune, drum: sample.drum } }
 }
 

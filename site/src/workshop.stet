@@ -3,6 +3,7 @@ import router
 import storage
 import widgets/toasts
 import ./bell { Bell }
+import ./links
 import ./notation { most_notes }
 import ./pinsmith { Level, Pinsmith, rounds_for_a_draft }
 import ./puzzle { Length, Note }
@@ -88,8 +89,7 @@ pub action pin_drum(level: Level) {
     smith.tinker(drafts * rounds_for_a_draft / batches)
   }
 
-  written = notation.write(smith.best_puzzle())
   session.hush()
   @is_open = false
-  router.push("#{written.tune}/{written.drum}/{written.levers}/{@title.trim()}")
+  router.push(links.address_of(smith.best_puzzle(), @title))
 }

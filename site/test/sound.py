@@ -7,7 +7,7 @@ import unittest
 import chromium
 import ear
 
-SCALE = "#g4a4b4C4D4E4F4G4A4B4c4/abCDEGABc/g5F4"
+SCALE = "#g4a4b4C4D4E4F4G4A4B4c4/abCDEGABc/g5F4/"
 
 # Leaves the browser's own audio in place, and notes its state as each sound is started.
 EAVESDROPPER = """
@@ -38,7 +38,7 @@ class SoundTest(unittest.TestCase):
         self.assertEqual(ear.names(tab.recording()), "gabCDEFGABc" * 2)
 
     def test_a_bare_notch_clicks_and_rings_nothing(self):
-        tab = self.open("#C9E9G9/..E/C3G1")
+        tab = self.open("#C9E9G9/..E/C3G1/")
         tab.click("Strike C, 3 notches")
         tab.wait(3)
         self.assertEqual(ear.names(tab.recording()), "C..E")
@@ -54,7 +54,7 @@ class SoundTest(unittest.TestCase):
 
     def test_the_lowest_and_highest_bells_are_loud_enough_in_both_ears(self):
         for bell in ["low G", "high C"]:
-            tab = self.open("#g1c1/./g1c1")
+            tab = self.open("#g1c1/./g1c1/")
             tab.click(f"Strike {bell}, 1 notch")
             tab.wait(1)
             for channel in tab.recording():
@@ -65,7 +65,7 @@ class SoundTest(unittest.TestCase):
 
         # These are the three whose strokes add up the most.
         for bell, spoken in [("g", "low G"), ("C", "C"), ("c", "high C")]:
-            tab = self.open(f"#{f'{bell}1' * 48}/{bell * 32}/{levers}")
+            tab = self.open(f"#{f'{bell}1' * 48}/{bell * 32}/{levers}/")
             tab.click(*[f"Strike {spoken}, 7 notches"] * 6)
             tab.wait(7)
             self.assertIn("Rung in 6 strikes. It can be done in 5.", tab.run("document.body.innerText"))
@@ -103,7 +103,7 @@ class SoundTest(unittest.TestCase):
             (strike, 4.3, 10, "CDEFG" + "C"),
         ]:
             with self.subTest(label=label, begins=begins, length=length):
-                tab = self.open("#C4D4E4F4G4/DEFG/C4")
+                tab = self.open("#C4D4E4F4G4/DEFG/C4/")
                 tab.click(label)
                 tab.wait(begins)
                 tab.run(f"recorders[0].takeCall({length})")

@@ -1,7 +1,7 @@
 // The workshop's dialog, in which a tune is tapped out on the bells.
 import icons { Icon }
 import ../bell { Bell }
-import ../links { longest_title }
+import ../links { longest_title, usual_title }
 import ../notation { most_notes }
 import ../pinsmith { Level }
 import ../puzzle { Length }
@@ -108,7 +108,7 @@ view Order() {
       "Title"
       <input
         maxlength={longest_title}
-        placeholder="A Tune of Your Own"
+        placeholder={usual_title}
         value={workshop.title}
         on.input={workshop.set_title(value)}
       />
