@@ -136,6 +136,9 @@ class Tab:
         self.send("Emulation.setVirtualTimePolicy", policy="advance", budget=1000 * seconds)
         self.browser.wait_for(self.session, "Emulation.virtualTimeBudgetExpired")
 
+    def seconds_recorded(self):
+        return self.run("recorders[0].currentTime")
+
     def recording(self):
         """The left and right channels, since the page switched its sound on. This ends the visit."""
         lengths = self.run("recorders.map(it => it.currentTime)")

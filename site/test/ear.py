@@ -30,6 +30,11 @@ def peak(channels):
     return max(abs(sample) for channel in channels for sample in channel)
 
 
+def between(start, end, channels):
+    """The times are in seconds."""
+    return [channel[round(start * SAMPLE_RATE):round(end * SAMPLE_RATE)] for channel in channels]
+
+
 def onsets(samples):
     """A bell's high partials die soonest, so a new stroke is a jump in the treble."""
     treble = [(a - 2 * b + c) ** 2 for a, b, c in zip(samples, samples[1:], samples[2:])]

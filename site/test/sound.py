@@ -110,6 +110,23 @@ class SoundTest(unittest.TestCase):
                 tab.wait(max(length + 1, 8 - begins))
                 self.assertEqual(ear.names(tab.recording()), expected)
 
+    def test_mute_cuts_off_the_bells_that_are_ringing_and_the_game_goes_on(self):
+        tab = self.open("#1")
+        tab.click("Strike E, 3 notches")
+        tab.wait(0.55)
+        muted = tab.seconds_recorded()
+        tab.click("Mute")
+        tab.wait(0.6)
+        tab.click("Mute")
+        tab.wait(1)
+        struck = tab.seconds_recorded()
+        tab.click("Strike E, 8 notches")
+        tab.wait(8)
+        recording = tab.recording()
+        self.assertEqual(ear.peak(ear.between(muted + 0.1, struck - 0.01, recording)), 0)
+        afterward = ear.names(ear.between(struck, struck + 8, recording))
+        self.assertEqual(afterward.replace(".", ""), "EDC" + "EDCEDC")
+
     def test_a_key_press_is_heard_though_the_browser_allowed_no_sound_before_it(self):
         tab = self.open("#1", prelude=EAVESDROPPER)
         tab.click("Listen")
