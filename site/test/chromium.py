@@ -48,6 +48,7 @@ def launch():
     with tempfile.TemporaryDirectory(ignore_cleanup_errors=True) as profile:
         flags = ["--headless", "--remote-debugging-pipe", f"--user-data-dir={profile}"]
         flags.append("--autoplay-policy=document-user-activation-required")  # As on a desktop.
+        flags.append("--disable-background-timer-throttling")  # As for a tab that's making a sound.
         if os.geteuid() == 0:
             flags.append("--no-sandbox")  # Chromium has no sandbox for root.
 
@@ -94,11 +95,14 @@ class Browser:
 
 
 class Tab:
-    """A first visit to `address`. `prelude` runs before the page's own script."""
+    """A visit to `address`, which is a first one unless it's `beside` another tab.
 
-    def __init__(self, browser, address, prelude=RECORDER):
+    `prelude` runs before the page's own script.
+    """
+
+    def __init__(self, browser, address, prelude=RECORDER, beside=None):
         self.browser = browser
-        self.context = browser.send("Target.createBrowserContext")
+        self.context = beside.context if beside else browser.send("Target.createBrowserContext")
         target = browser.send("Target.createTarget", url="about:blank", **self.context)
         self.session = browser.send("Target.attachToTarget", flatten=True, **target)["sessionId"]
         self.send = functools.partial(browser.send, session=self.session)

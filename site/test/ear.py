@@ -30,6 +30,11 @@ def peak(channels):
     return max(abs(sample) for channel in channels for sample in channel)
 
 
+def sharpness(channels):
+    """The sharpest corner in the wave. A pop is far sharper than any bell."""
+    return max(abs(a - 2 * b + c) for it in channels for a, b, c in zip(it, it[1:], it[2:]))
+
+
 def between(start, end, channels):
     """The times are in seconds."""
     return [channel[round(start * SAMPLE_RATE):round(end * SAMPLE_RATE)] for channel in channels]
