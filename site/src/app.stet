@@ -28,8 +28,9 @@ claim never uses session.undo except [keys.press, controls.Controls]
 claim never uses session.start_over except [keys.press, controls.Controls, session.open]
 claim never uses session.open except [navigation.follow_address]
 
-// Only the two functions that obey Mute use the loudspeaker's port.
-claim never uses Speaker except [ringing.ring, ringing.sound]
+// Only the two functions that obey Mute start a sound, and only Mute cuts one off.
+claim never uses Speaker except [ringing.ring, ringing.sound, Speaker.silence]
+claim never uses Speaker.silence except [ringing.obey_mute]
 
 var shows_songbook = false
 var shows_help = false

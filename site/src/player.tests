@@ -21,6 +21,7 @@ pub data Ear {}
 pub Ear is Speaker {
   fn ring(self, _bell: Bell) {}
   fn click(self) {}
+  fn silence(self) {}
 }
 
 // Every bell that has sounded since the test began.

@@ -17,6 +17,13 @@ pub live is_muted = @saved_mute.value
 
 pub fn toggle_mute() { @saved_mute.set(not @is_muted) }
 
+// This follows the saved value, and not the button, since Mute may be pressed in another tab.
+task obey_mute {
+  run while @is_muted
+
+  Speaker.silence()
+}
+
 pub fn ring(bell: Bell) {
   @strokes.get_or_insert(bell, 0) += 1
   if not @is_muted { Speaker.ring(bell) }

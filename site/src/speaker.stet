@@ -6,7 +6,13 @@ import ./bronze
 pub port Speaker {
   ring(bell: Bell)
   click()
+
+  // Cuts off all that's sounding, or waiting to, for good.
+  silence()
 }
+
+// A sound that stopped at once would pop.
+const fade_seconds = 0.04
 
 pub data WebAudio {}
 
@@ -18,14 +24,28 @@ pub WebAudio is Speaker {
 
   fn click(self) {
     rig = switched_on() else return
-    if rig.context.state == :running { rig.play(rig.click, 1.0, -0.4) }
+    if rig.context.state == :running { play(rig, rig.click, 1.0, -0.4) }
   }
+
+  fn silence(self) { cut_off() }
 }
 
-data Rig { context: AudioContext, input: GainNode, bell: AudioBuffer, click: AudioBuffer }
+data Rig {
+  context: AudioContext,
+  limiter: DynamicsCompressorNode,
+  bell: AudioBuffer,
+  click: AudioBuffer,
+  echo: AudioBuffer,
+}
+
+// The way that sounds take to the limiter, both straight and through the echo. An echo can't be
+// emptied, so a bus that has been cut off is never used again.
+data Bus { input: GainNode, fader: GainNode }
 
 // A browser allows sound only after a click or a key press, so this is made for the first note.
 var built: Rig? = none
+
+var open_bus: Bus? = none
 
 fn switched_on() -> Rig? {
   if @built is none and window.supports("AudioContext") { @built = Rig.new(AudioContext()) }
@@ -43,25 +63,42 @@ action ring_when_awake(rig: Rig, bell: Bell) {
     if Clock.monotonic() - due > 1s { return }
   }
 
-  rig.play(rig.bell, bronze.playback_rate(bell), F64(bell.semitones - 3) / 18.0)
+  play(rig, rig.bell, bronze.playback_rate(bell), F64(bell.semitones - 3) / 18.0)
+}
+
+fn cut_off() {
+  ring_when_awake.stop()
+  fader = @open_bus.take()?.fader else return
+  now = fader.context.current_time
+
+  // A fade that began while the sound was suspended would be heard when it woke.
+  fader.gain.set_value_at_time(if fader.context.state == :running { 1.0 } else { 0.0 }, now)
+  fader.gain.linear_ramp_to_value_at_time(0.0, now + fade_seconds)
 }
 
 fn Rig.new(context: AudioContext) -> Rig {
-  input = GainNode(context, gain: 0.45)
-  echo = ConvolverNode(context, buffer: echo_buffer(context))
-  echo_volume = GainNode(context, gain: 0.4)
   limiter = DynamicsCompressorNode(context, threshold: -10, knee: 8, ratio: 10)
-  input.connect(limiter)
-  input.connect(echo)
-  echo.connect(echo_volume)
-  echo_volume.connect(limiter)
   limiter.connect(context.destination)
   Rig {
     context,
-    input,
+    limiter,
     bell: buffer_of([bronze.bell_samples()], bronze.sample_rate),
     click: buffer_of([bronze.click_samples()], bronze.sample_rate),
+    echo: echo_buffer(context),
   }
+}
+
+fn Bus.new(rig: Rig) -> Bus {
+  input = GainNode(rig.context, gain: 0.45)
+  echo = ConvolverNode(rig.context, buffer: rig.echo)
+  echo_volume = GainNode(rig.context, gain: 0.4)
+  fader = GainNode(rig.context)
+  input.connect(fader)
+  input.connect(echo)
+  echo.connect(echo_volume)
+  echo_volume.connect(fader)
+  fader.connect(rig.limiter)
+  Bus { input, fader }
 }
 
 // A convolver only takes a buffer at its context's own rate.
@@ -78,10 +115,12 @@ fn buffer_of(channels: [List<F32>], rate: Int) -> AudioBuffer {
   buffer
 }
 
-fn Rig.play(self, buffer: AudioBuffer, rate: F64, pan: F64) {
-  source = AudioBufferSourceNode(@context, buffer: buffer, playback_rate: rate)
-  panner = StereoPannerNode(@context, pan: pan)
+fn play(rig: Rig, buffer: AudioBuffer, rate: F64, pan: F64) {
+  bus = @open_bus else Bus(rig)
+  @open_bus = bus
+  source = AudioBufferSourceNode(rig.context, buffer: buffer, playback_rate: rate)
+  panner = StereoPannerNode(rig.context, pan: pan)
   source.connect(panner)
-  panner.connect(@input)
+  panner.connect(bus.input)
   source.start()
 }

@@ -156,7 +156,8 @@ class SoundTest(unittest.TestCase):
                     tab.wait(0.2)
                     presses = []
                     for time_muted in [0.02, 0.2]:
-                        tab.press("Backspace")
+                        tab.click("Start over")
+                        tab.press("Backspace")  # This ends a Listen.
                         tab.click(*labels)
                         tab.wait(seconds)
                         presses.append(tab.seconds_recorded())
