@@ -25,11 +25,16 @@ task obey_mute {
 }
 
 pub fn ring(bell: Bell) {
+  claim before Speaker.ring(_) { not @is_muted }
+
   @strokes.get_or_insert(bell, 0) += 1
   if not @is_muted { Speaker.ring(bell) }
 }
 
 pub fn sound(step: Step) {
+  claim before Speaker.click() { not @is_muted }
+  claim before Speaker.ring(_) { not @is_muted }
+
   if step is :notch(_) and not @is_muted { Speaker.click() }
   if step.bell() is some(bell) { ring(bell) }
 }
