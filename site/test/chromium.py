@@ -11,6 +11,7 @@ import shutil
 import subprocess
 import tempfile
 import threading
+import unittest
 
 SAMPLE_RATE = 48_000
 RECORDER = (
@@ -153,3 +154,15 @@ class Tab:
         channels = self.run(f"recorders[0].render({lengths[0]})")
         self.send("Emulation.setVirtualTimePolicy", policy="pause")
         return [array.array("f", base64.b64decode(channel)) for channel in channels]
+
+
+class PageTest(unittest.TestCase):
+    @classmethod
+    def setUpClass(cls):
+        cls.site = cls.enterClassContext(serve(os.environ["SITE"]))
+        cls.browser = cls.enterClassContext(launch())
+
+    def open(self, fragment, **options):
+        tab = Tab(self.browser, self.site + fragment, **options)
+        self.addCleanup(tab.close)
+        return tab
