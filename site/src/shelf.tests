@@ -1,4 +1,5 @@
-import test_tabs { BrowserTab, css, open_tab, wait }
+import random
+import test_tabs { BrowserTab, css, in_row, open_tab, wait }
 import ./player { Ear, marks }
 import ./speaker { Speaker }
 
@@ -47,4 +48,47 @@ test "a pinned puzzle is kept in the songbook with its best, apart from the twel
   tab.visit("/#E2D2C4E2D2C4/D.C...../C1C2D1D4E3E8/Buns")
   tab.click("Songbook")
   expect titles(tab) == ["A Tune of Your Own"] and marks(tab, ".shelf [aria-current]") == ""
+}
+
+type Move = pin | go_to_song | open_link | reload | reopen
+
+data Listed { title: Text, address: Text }
+
+// `listed` is what both tabs should show.
+data Sitting { tabs: List<BrowserTab>, listed: List<Listed> = [] }
+
+fn Sitting.make(edit self, move: Move, side: Size, turn: Size) {
+  tab = copy @tabs[side]
+  match move {
+    :pin => {
+      pin(tab, "CDEF" + "GAB"[turn % 3..][..1] + "CDEFGAB"[turn / 3..][..1], "No. {turn}")
+      @listed.insert(0, Listed { title: "No. {turn}", address: tab.address() })
+    }
+    :go_to_song => tab.visit("/#2")
+    :open_link => tab.visit("{@listed.last()?.address else "/#C1D1/D/C1/"}-renamed")
+    :reload => tab.reload()
+    :reopen => {
+      tab.close()
+      @tabs[side] = open_tab("/")
+    }
+  }
+
+  for looker in @tabs {
+    looker.click("Songbook")
+    expect titles(looker) == @listed.map(entry => entry.title)
+    for entry in @listed {
+      expect looker.attribute(in_row(entry.title, css("a")), "href") == entry.address[1..]
+    }
+
+    looker.click("Close")
+  }
+}
+
+// The seeds are fixed, since each pinning takes seconds.
+test "whatever two tabs do, both list just the puzzles that were pinned, newest first" {
+  set_time_limit(120s)
+  var rng = random.new(each(0..2)), sitting = Sitting { tabs: [open_tab("/"), open_tab("/")] }
+  var moves = Move.all.flat_map(move => [move, move, move])
+  rng.shuffle(edit moves)
+  for turn, move in moves { sitting.make(move, rng.below(2), turn) }
 }
