@@ -14,7 +14,9 @@ pub fn code_of(puzzle: Puzzle) -> Text {
   "{written.tune}/{written.drum}/{written.levers}"
 }
 
-fn title_from(text: Str) -> Text {
+pub fn puzzle_coded(code: Str) -> Puzzle? { written_song("{code}/")?.puzzle }
+
+pub fn title_from(text: Str) -> Text {
   if text.is_blank() { usual_title } else { text.trim().first_chars(longest_title) }
 }
 

@@ -1,5 +1,5 @@
 import random
-import test_tabs { BrowserTab, css, in_row, open_tab, wait }
+import test_tabs { BrowserTab, css, in_row, open_tab, role, wait }
 import ./player { Ear, marks }
 import ./speaker { Speaker }
 
@@ -44,10 +44,55 @@ test "a pinned puzzle is kept in the songbook with its best, apart from the twel
   tab.click("Songbook")
   expect marks(tab, ".shelf [aria-current] .result") == "Par"
   expect tab.is_visible("0 of 12 rung at par")
+  tab.click("Close")
 
   tab.visit("/#E2D2C4E2D2C4/D.C...../C1C2D1D4E3E8/Buns")
   tab.click("Songbook")
   expect titles(tab) == ["A Tune of Your Own"] and marks(tab, ".shelf [aria-current]") == ""
+}
+
+// With this, the first puzzle that a tab makes of a tune is always the same.
+data SameLuck {}
+
+SameLuck is Random {
+  fn below(self, _n: Int) -> Int { 0 }
+  fn bytes(self, n: Int) -> List<u8> { List.filled(n, u8(7)) }
+}
+
+test "a puzzle that's pinned again is listed once, as the newest" with Random = SameLuck {} {
+  set_time_limit(120s)
+  (first, second) = (open_tab("/"), open_tab("/"))
+  pin(first, "CDECDE", "Old")
+  pin(first, "GABGAB", "Other")
+  pin(second, "CDECDE", "50% / #1 für Ana?")
+  first.click("Songbook")
+  expect titles(first) == ["50% / #1 für Ana?", "Other"]
+  first.click(css(".shelf li:first-child a"))
+  expect marks(first, "h2") == "50% / #1 für Ana?" and first.address() == second.address()
+}
+
+test "a new puzzle comes first though the clock was set back, and damaged ones spoil nothing" {
+  set_time_limit(120s)
+  tab = open_tab("/")
+  label = `{"title":"From 2100","par":1,"order":4102444800000}`
+  tab.store_file("carillon-puzzles/C1D1/D/C1", label.bytes)
+  tab.store_file("carillon-puzzles/no puzzle", label.bytes)
+  tab.store_file("carillon-puzzles/C1/./C1", "no label".bytes)
+  pin(tab, "CDECDE", "Today")
+  tab.click("Songbook")
+  expect titles(tab) == ["Today", "From 2100"]
+}
+
+test "a puzzle that can't be saved still opens, and the player is told" {
+  set_time_limit(120s)
+  tab = open_tab("/")
+  for label in ["Workshop", "Or start from Hot Cross Buns"] { tab.click(label) }
+
+  tab.set_storage_full(true)
+  tab.click("Pin the drum")
+  wait(1s)
+  expect marks(tab, "h2") == "A Tune of Your Own"
+  expect tab.has_text(role(:alert), "saved")
 }
 
 type Move = pin | go_to_song | open_link | reload | reopen

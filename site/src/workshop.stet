@@ -9,6 +9,7 @@ import ./pinsmith { Level, Pinsmith, rounds_for_a_draft }
 import ./puzzle { Length, Note }
 import ./ringing
 import ./session
+import ./shelf
 
 pub const fewest_notes = 6
 pub const batches = 100
@@ -89,6 +90,7 @@ pub action pin_drum(level: Level) {
     smith.tinker(drafts * rounds_for_a_draft / batches)
   }
 
+  shelf.add(smith.best_puzzle(), @title)
   session.hush()
   @is_open = false
   router.push(links.address_of(smith.best_puzzle(), @title))

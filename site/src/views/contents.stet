@@ -1,9 +1,12 @@
 // The songbook's table of contents, with how the player has done at each song.
 import icons { Icon }
+import ../links
 import ../navigation
 import ../par { best_solution }
 import ../progress
-import ../puzzle { Note }
+import ../puzzle { Note, Puzzle }
+import ../session
+import ../shelf
 import ../songbook { songs }
 import ./panel { Panel }
 
@@ -17,27 +20,51 @@ pub view Contents(on.close) {
   <Panel title="Songbook" on.close={on.close()}>
     <p class="summary">"{at_par} of {songs.size} rung at par"</p>
     <ol class="contents">
-      for index in 0..songs.size { <li><Entry index={index} on.choose={on.close()}/></li> }
+      for index, song in songs key index {
+        <li>
+          <Entry
+            name="{index + 1}. {song.title}"
+            puzzle={song.puzzle}
+            par={@pars[index]}
+            href="#{index + 1}"
+            aria-current={if navigation.song_number == index + 1 { "page" }}
+            on.click={on.close()}
+          />
+        </li>
+      }
     </ol>
+    if not shelf.newest_first.is_empty() { <Shelf on.choose={on.close()}/> }
   </Panel>
 }
 
-view Entry(index: Size, on.choose) {
-  song = songs[index]
-  best = progress.best(song.puzzle)
+view Shelf(on.choose) {
+  <h3>"Your puzzles"</h3>
+  <ol class="shelf">
+    for pinned in shelf.newest_first {
+      <li>
+        <Entry
+          name={pinned.label.title}
+          puzzle={pinned.puzzle}
+          par={pinned.label.par}
+          href={links.address_of(pinned.puzzle, pinned.label.title)}
+          aria-current={if session.song.puzzle == pinned.puzzle { "page" }}
+          on.click={on.choose()}
+        />
+      </li>
+    }
+  </ol>
+}
 
-  <a
-    href="#{index + 1}"
-    class.gold={best == @pars[index]}
-    aria-current={if navigation.song_number == index + 1 { "page" }}
-    on.click={on.choose()}
-  >
-    <strong>"{index + 1}. {song.title}"</strong>
-    <Contour tune={song.puzzle.tune}/>
-    <small class="size">"{song.puzzle.tune.size} notes, par {@pars[index]}"</small>
+view Entry(name: Str, puzzle: Puzzle, par: Int, ...a) {
+  best = progress.best(puzzle)
+
+  <a class.gold={best == par} ...>
+    <strong>{name}</strong>
+    <Contour tune={puzzle.tune}/>
+    <small class="size">"{puzzle.tune.size} notes, par {par}"</small>
     if best is some(strikes) {
       <small class="result">
-        <Icon name={icons.bell}/>if strikes == @pars[index] { "Par" } else { "Best {strikes}" }
+        <Icon name={icons.bell}/>if strikes == par { "Par" } else { "Best {strikes}" }
       </small>
     }
   </a>
