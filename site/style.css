@@ -42,7 +42,14 @@ h1 {
 }
 
 /* A dialog hangs from the top, so that the workshop's bells stay put as its tune grows. */
-dialog { margin-top: min(7vh, 4vw); width: min(820px, 100vw - 16px); max-width: none; background: #191c3a; }
+dialog {
+  --drop: min(7vh, 4vw);
+  width: min(820px, 100vw - 16px);
+  max-width: none;
+  max-height: calc(100dvh - var(--drop) - 16px);
+  margin-top: var(--drop);
+  background: #191c3a;
+}
 
 @media (max-width: 760px) {
   :root { --pier: 4px; }

@@ -7,6 +7,7 @@ import ./navigation
 import ./ringing
 import ./score
 import ./session
+import ./shelf
 import ./speaker { Speaker, WebAudio }
 import ./views/belfry { BronzePaint }
 import ./views/composer { Composer }
@@ -31,6 +32,10 @@ claim never uses session.open except [navigation.follow_address]
 // Only the two functions that obey Mute start a sound, and only Mute cuts one off.
 claim never uses Speaker except [ringing.ring, ringing.sound, Speaker.silence]
 claim never uses Speaker.silence except [ringing.obey_mute]
+
+// Only the workshop adds to the player's puzzles, and only their list removes one.
+claim never uses shelf.add except [workshop.pin_drum]
+claim never uses shelf.remove except [contents.Shelf]
 
 var shows_songbook = false
 var shows_help = false

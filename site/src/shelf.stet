@@ -1,6 +1,7 @@
 // The puzzles that were pinned in this browser, which keeps them.
 import json { Json }
 import storage
+import widgets/toasts
 import ./links { code_of }
 import ./par { best_solution }
 import ./puzzle { Puzzle }
@@ -27,4 +28,17 @@ pub fn add(puzzle: Puzzle, title: Str) {
   // The clock may have been set back.
   order = max(Clock.now().ms(), (@newest_first.first()?.label.order else 0) + 1)
   @saved.set(code_of(puzzle), Label { title: links.title_from(title), par, order })
+}
+
+// Offers to bring it back to its place.
+pub action remove(code: Text) {
+  overlap if running
+
+  label = copy @saved.all.get(code) else return
+  @saved.remove(code)
+  if not await toasts.show_with_button("“{label.title}” was removed.", "Bring it back") { return }
+
+  // It may have been pinned again in the meantime.
+  if @saved.all.get(code) is some(other) and other.order > label.order { return }
+  @saved.set(code, label)
 }

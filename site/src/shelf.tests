@@ -1,6 +1,6 @@
 import random
 import test_tabs { BrowserTab, css, in_row, open_tab, role, wait }
-import ./player { Ear, marks }
+import ./player { Ear, marks, strike, tally }
 import ./speaker { Speaker }
 
 with test_tabs, Speaker = Ear {}
@@ -95,7 +95,84 @@ test "a puzzle that can't be saved still opens, and the player is told" {
   expect tab.has_text(role(:alert), "saved")
 }
 
-type Move = pin | go_to_song | open_link | reload | reopen
+test "two tabs list the same puzzles, as one is removed and brought back to its place" {
+  set_time_limit(120s)
+  tabs = [open_tab("/"), open_tab("/")]
+  pin(tabs[0], "CDECDE", "One")
+  pin(tabs[1], "DEFDEF", "Two")
+  pin(tabs[0], "EFGEFG", "Three")
+  for tab in tabs { tab.click("Songbook") }
+
+  expect tabs.all(tab => titles(tab) == ["Three", "Two", "One"])
+  tabs[0].click("Remove Two")
+  expect tabs.all(tab => titles(tab) == ["Three", "One"])
+  tabs[0].click("Bring it back")
+  expect tabs.all(tab => titles(tab) == ["Three", "Two", "One"])
+}
+
+test "two tabs that pin at the same moment keep both puzzles" {
+  set_time_limit(120s)
+  tabs = [open_tab("/"), open_tab("/")]
+  for side, tab in tabs {
+    tab.store(:local, "carillon-draft", "\"C2D2E2C2D2E{side + 1}\"")
+    for label in ["Workshop", "Pin the drum"] { tab.click(label) }
+  }
+
+  wait(1s)
+  for tab in tabs {
+    tab.reload()
+    tab.click("Songbook")
+    expect titles(tab).size == 2
+  }
+
+  first = css(".shelf li:first-child a")
+  expect tabs[0].attribute(first, "href") == tabs[1].attribute(first, "href")
+}
+
+// Lists a small puzzle, as if another tab had pinned it.
+fn pin_elsewhere(tab: BrowserTab, title: Str, order: Int) {
+  tab.store_file("carillon-puzzles/C1D1/D/C1", json.encode(Label { title, par: 1, order }).bytes)
+}
+
+test "removing a puzzle leaves its game and its best, and the offer lasts ten seconds" {
+  tab = open_tab("/#C1D1/D/C1/Mine")
+  pin_elsewhere(tab, "Mine", 1)
+  strike(tab, "C1")
+  for label in ["Songbook", "Remove Mine"] { tab.click(label) }
+
+  expect not tab.is_visible("Your puzzles")
+  tab.click("Close")
+  wait(9900ms)
+  expect tab.is_visible("Bring it back")
+  wait(200ms)
+  expect not tab.is_visible("Bring it back")
+  expect marks(tab, "h2") == "Mine" and tally(tab) == ["1", "1", "1"]
+  tab.reload()
+  expect tally(tab) == ["0", "1", "1"]
+  tab.click("Songbook")
+  expect titles(tab) == []
+}
+
+test "bringing back a puzzle that has been pinned again keeps its newer title" {
+  tab = open_tab("/")
+  pin_elsewhere(tab, "Old", 1)
+  for label in ["Songbook", "Remove Old"] { tab.click(label) }
+
+  pin_elsewhere(tab, "New", 2)
+  tab.click("Bring it back")
+  expect titles(tab) == ["New"]
+}
+
+test "the end of a songbook that's taller than the window can be scrolled into view" {
+  tab = open_tab("/")
+  tab.resize(1280, 720)
+  pin_elsewhere(tab, "Mine", 1)
+  tab.click("Songbook")
+  dialog = tab.bounding_box(css("dialog"))
+  expect dialog.y + dialog.height <= 720.0
+}
+
+type Move = pin | remove | remove_and_bring_back | go_to_song | open_link | reload | reopen
 
 data Listed { title: Text, address: Text }
 
@@ -108,6 +185,14 @@ fn Sitting.make(edit self, move: Move, side: Size, turn: Size) {
     :pin => {
       pin(tab, "CDEF" + "GAB"[turn % 3..][..1] + "CDEFGAB"[turn / 3..][..1], "No. {turn}")
       @listed.insert(0, Listed { title: "No. {turn}", address: tab.address() })
+    }
+    :remove | :remove_and_bring_back => {
+      if @listed.is_empty() { return }
+      index = turn % @listed.size
+      for label in ["Songbook", "Remove {@listed[index].title}", "Close"] { tab.click(label) }
+
+      tab.click(if move == :remove { "Dismiss" } else { "Bring it back" })
+      if move == :remove { _ = @listed.remove(index) }
     }
     :go_to_song => tab.visit("/#2")
     :open_link => tab.visit("{@listed.last()?.address else "/#C1D1/D/C1/"}-renamed")
@@ -130,7 +215,7 @@ fn Sitting.make(edit self, move: Move, side: Size, turn: Size) {
 }
 
 // The seeds are fixed, since each pinning takes seconds.
-test "whatever two tabs do, both list just the puzzles that were pinned, newest first" {
+test "whatever two tabs do, both list just the puzzles that were pinned and not removed" {
   set_time_limit(120s)
   var rng = random.new(each(0..2)), sitting = Sitting { tabs: [open_tab("/"), open_tab("/")] }
   var moves = Move.all.flat_map(move => [move, move, move])

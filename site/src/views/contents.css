@@ -34,3 +34,8 @@ strong { font: 400 18px / 1.2 var(--font-heading); overflow-wrap: anywhere; }
 small { display: flex; align-items: center; gap: 4px; color: var(--faint); }
 .gold .result { color: var(--brass); font-weight: 700; }
 .gold .result :global(svg) { fill: currentColor; }
+
+.shelf { outline: none; }
+.shelf li { position: relative; }
+.shelf strong { padding-right: 28px; }
+.shelf button { position: absolute; top: 4px; right: 4px; }

@@ -39,7 +39,7 @@ pub view Contents(on.close) {
 
 view Shelf(on.choose) {
   <h3>"Your puzzles"</h3>
-  <ol class="shelf">
+  <ol class="shelf" tabindex="-1">
     for pinned in shelf.newest_first {
       <li>
         <Entry
@@ -50,6 +50,14 @@ view Shelf(on.choose) {
           aria-current={if session.song.puzzle == pinned.puzzle { "page" }}
           on.click={on.choose()}
         />
+        <button
+          class="ghost icon"
+          title="Remove"
+          aria-label="Remove {pinned.label.title}"
+          on.click={shelf.remove(pinned.code)}
+        >
+          <Icon name={icons.trash_2}/>
+        </button>
       </li>
     }
   </ol>
