@@ -69,6 +69,25 @@ test "a result that was saved earlier counts for just the same tune, drum and le
   }
 }
 
+test "a best on song 8's old machine doesn't carry over, and the hints reach par on the new one" {
+  tab = open_tab("/#1")
+  buns = "E2D2C4E2D2C4/D.C...../C1C2D1D4E3E8"
+  jacques = "C2D2E2C2C2D2E2C2E2F2G4E2F2G4G1A1G1F1E2C2G1A1G1F1E2C2C2g2C4C2g2C4"
+    + "/DCCDCEGEFGGEGGECC.CCgC/g1g5C1C5D2D4E2E3F1F3G1G6A1A3"
+  tab.store(:local, "carillon-progress", "\{\"fewest_strikes\":\{\"{buns}\":2,\"{jacques}\":11}}")
+  expect tally(tab) == ["0", "2", "2"]
+  tab.visit("/#{jacques}/")
+  expect tally(tab) == ["0", "11", "11"]
+  tab.visit("/#8")
+  expect tally(tab) == ["0", "11", "–"]
+  while tab.is_visible("Hint") {
+    tab.click("Hint")
+    tab.click(css(".hinted"))
+  }
+
+  expect tally(tab) == ["11", "11", "11"]
+}
+
 test "the tune rings out even if its result can't be saved" {
   tab = open_tab("/")
   tab.set_storage_full(true)

@@ -1,6 +1,6 @@
 // The tunes that come with the page, from the easiest to the hardest. All are traditional or long
 // out of copyright. The first was pinned by hand, and the rest were picked from the pinsmith's
-// work.
+// work, except the eighth. That came from a search for a machine on which greed never reaches par.
 import ./notation { Written }
 import ./puzzle { Puzzle }
 
@@ -65,8 +65,8 @@ pub const songs: List<Song> = [
     "Frère Jacques",
     "A crowded drum forgives little. Look for the notes that it lacks.",
     "C2D2E2C2 C2D2E2C2 E2F2G4 E2F2G4 G1A1G1F1E2C2 G1A1G1F1E2C2 C2g2C4 C2g2C4",
-    "DCCDCEGEFGGEGGECC.CCgC",
-    "g1 g5 C1 C5 D2 D4 E2 E3 F1 F3 G1 G6 A1 A3",
+    "DCCDECEGEFGGEGGECC.Cg.C",
+    "g1 g2 C1 C4 D2 D5 E4 E6 F1 F3 G1 G4 A1 A5",
   ),
   song(
     "Jingle Bells",
