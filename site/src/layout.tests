@@ -1,5 +1,7 @@
 // A player has to see the tune, the drum and the levers together.
+import random
 import test_tabs { BoundingBox, BrowserTab, css, open_tab, wait }
+import ./bell { Bell }
 import ./player { Ear, status, strike }
 import ./speaker { Speaker }
 
@@ -12,8 +14,7 @@ const longest_peal = "/#E1F1B2E3b1c1A3D3b3B1a1F2F2D1B2c3g3c2B2D2C3b3D3G1b2a2B3F4
 
 data Screen { tab: BrowserTab, window: BoundingBox }
 
-fn Screen.new(address: Str, width: Int, height: Int) -> Screen {
-  tab = open_tab(address)
+fn Screen.new(tab: BrowserTab, width: Int, height: Int) -> Screen {
   tab.set_reduced_motion(true)
   tab.resize(width, height)
   Screen { tab, window: BoundingBox { x: 0.0, y: 0.0, width: F64(width), height: F64(height) } }
@@ -57,7 +58,7 @@ fn Screen.check_at_rest(self) {
 
 test "song 12 can be played to par on a small phone, with no scrolling" {
   set_time_limit(120s)
-  screen = Screen("/#12", 360, 640)
+  screen = Screen(open_tab("/#12"), 360, 640)
   for _ in 0..13 {
     screen.tab.press("2")
     screen.check_at_rest()
@@ -70,11 +71,86 @@ test "song 12 can be played to par on a small phone, with no scrolling" {
 test "so can the largest puzzle, there and on a small laptop" {
   set_time_limit(120s)
   (width, height) = each((360, 640), (1280, 720))
-  screen = Screen(longest_peal, width, height)
+  screen = Screen(open_tab(longest_peal), width, height)
   for lever in "E7 D8 F9 b7 a4 c6 E7 A7".words() {
     screen.check_at_rest()
     strike(screen.tab, lever)
   }
 
   expect status(screen.tab) == "Par! Nobody can ring it in fewer than 8 strikes."
+}
+
+// The least that are promised, those on each side of a change of layout, and some at random.
+fn windows() -> List<(Int, Int)> {
+  var sizes: List<(Int, Int)> = [(640, 640), (760, 760), (761, 761), (860, 860), (2560, 720)]
+  for height in [640, 799, 800, 1400] { sizes.push((360, height)) }
+  for height in [720, 740, 741, 859, 860] { sizes.push((1280, height)) }
+
+  var rng = random.new(1)
+  for _ in 0..3 {
+    width = 360 + rng.below(600)
+    sizes.push((width, max(width, 640) + rng.below(200)))
+    sizes.push((1280 + rng.below(700), 720 + rng.below(300)))
+  }
+
+  sizes
+}
+
+fn check_every_window(tab: BrowserTab, first: Size) {
+  for (width, height) in windows() { Screen(tab, width, height).check(first) }
+}
+
+test "a puzzle of any shape fits every promised window, however the game stands" {
+  set_time_limit(300s)
+  (notes, bells) = each((48, 11), (48, 1), (28, 6), (17, 3))
+  levers = Bell.all[11 - bells..].map(bell => "{bell.letter}6{bell.letter}7{bell.letter}9").join("")
+  tab = open_tab("/#{"c1".repeat(notes)}/{"c".repeat(32)}/{levers}/{"W".repeat(40)}")
+  check_every_window(tab, 0)
+  strike(tab, "c9")
+  check_every_window(tab, 10)
+
+  // A note after the end gets the longest message.
+  strike(tab, "c9".repeat(notes / 10))
+  expect status(tab).starts_with("The tune was over")
+  check_every_window(tab, notes)
+}
+
+test "every song fits a small phone and a small laptop, with its tip" {
+  set_time_limit(120s)
+  (width, height) = each((360, 640), (1280, 720))
+  screen = Screen(open_tab("/"), width, height)
+  for number in 1..=12 {
+    screen.tab.visit("/#{number}")
+    screen.check(0)
+  }
+}
+
+test "the medal and Next tune fit too" {
+  set_time_limit(120s)
+  tab = open_tab("/#1")
+  strike(tab, "E3 E3 D1 C1")
+  check_every_window(tab, 0)
+}
+
+test "the player can look through the tune, and any move brings it back to where the game is" {
+  set_time_limit(120s)
+  screen = Screen(open_tab(longest_peal), 360, 640)
+  tab = screen.tab
+  strike(tab, "E7 D8")
+
+  // The first of these strikes is wrong at once, and the second is right.
+  for (label, first) in [
+    ("Strike low G, 9 notches", 12),
+    ("Undo", 12),
+    ("Strike F, 9 notches", 21),
+    ("Undo", 12),
+    ("Start over", 0),
+  ] {
+    tab.scroll_by(css(".tune"), 2000.0, 0.0)
+    screen.check(39)
+    tab.click(label)
+    screen.check(first)
+    wait(5s)
+    screen.check(first)
+  }
 }
