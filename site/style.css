@@ -31,7 +31,18 @@ body {
   background: linear-gradient(#0b0e26, #1e2250 45%, #4a3566 78%, #a55f5e) fixed #0b0e26;
 }
 
-.page { isolation: isolate; max-width: 1180px; margin: 0 auto; padding: 0 20px 10px; background: none; outline: none; }
+.page {
+  isolation: isolate;
+  display: flex;
+  flex-direction: column;
+  max-width: 1180px;
+  min-height: 100dvh;
+  margin: 0 auto;
+  padding: 0 20px 10px;
+  background: none;
+  outline: none;
+}
+
 .masthead { display: flex; align-items: center; gap: 2px; min-height: 54px; }
 
 h1 {
@@ -54,8 +65,8 @@ dialog {
 @media (max-width: 760px) {
   :root { --pier: 4px; }
   html { scroll-padding-bottom: 200px; }
-  .page { padding-inline: 8px; }
-  .masthead { min-height: 46px; }
+  .page { padding: 0 8px 6px; }
+  .masthead { min-height: 40px; }
   h1 { font-size: 18px; }
 }
 

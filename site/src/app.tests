@@ -198,8 +198,9 @@ test "in any window, Tab brings each control of the largest puzzle into full vie
   (width, height) = each((320, 568), (390, 800), (740, 360), (800, 600), (1280, 800))
   tab.resize(width, height)
 
-  // The masthead's four buttons, Listen and 33 levers come before the bar.
-  for _ in 0..38 {
+  // The masthead's four buttons, Listen, the tune if it scrolls, and 33 levers come before the bar.
+  stops = if width == 320 or height == 360 { 39 } else { 38 }
+  for _ in 0..stops {
     tab.press("tab")
     focused = tab.bounding_box(css(":focus"))
     expect 0.0 <= focused.y and focused.y + focused.height <= tab.bounding_box(css(".controls")).y

@@ -1,6 +1,6 @@
 // A player has to see the tune, the drum and the levers together.
 import random
-import test_tabs { BoundingBox, BrowserTab, css, open_tab, wait }
+import test_tabs { BoundingBox, BrowserTab, css, open_blank_tab, open_tab, wait }
 import ./bell { Bell }
 import ./player { Ear, status, strike }
 import ./speaker { Speaker }
@@ -30,15 +30,14 @@ fn is_inside(inner: BoundingBox, outer: BoundingBox) -> Bool {
 
 // The machine, and ten notes of the tune from `first` on, have to be in view and uncovered.
 fn Screen.check(self, first: Size) {
-  var taken = List<BoundingBox>()
-  for part in [".masthead", ".tune", ".listen", ".tally", ".wheel", ".keyboard", ".controls"] {
-    box = @tab.bounding_box(css(part))
-    expect (part, is_inside(box, @window)) == (part, true)
-    expect (part, taken.any(other => other.overlaps(box))) == (part, false)
-    taken.push(box)
+  parts =
+    @tab.bounding_boxes(css(".masthead, .listen, .tally, .tune, .wheel, .keyboard, .controls"))
+  [_, _, _, tune, _, keyboard, _] = parts else panic("a part of the page is missing")
+  for index, part in parts {
+    expect is_inside(part, @window)
+    expect parts[..index].filter(other => other.overlaps(part)) == []
   }
 
-  keyboard = @tab.bounding_box(css(".keyboard"))
   for lever in @tab.bounding_boxes(css(".baton")) {
     expect is_inside(lever, keyboard) and min(lever.width, lever.height) >= 24.0
   }
@@ -46,7 +45,6 @@ fn Screen.check(self, first: Size) {
   expect not @tab.overflows_horizontally(css("html, .controls"))
   for pin in @tab.bounding_boxes(css(".pin")) { expect pin.width >= 14.0 }
 
-  tune = @tab.bounding_box(css(".tune"))
   notes = @tab.bounding_boxes(css(".tune li"))
   for place in first..min(first + 10, notes.size) { expect is_inside(notes[place], tune) }
 }
@@ -83,7 +81,7 @@ test "so can the largest puzzle, there and on a small laptop" {
 // The least that are promised, those on each side of a change of layout, and some at random.
 fn windows() -> List<(Int, Int)> {
   var sizes: List<(Int, Int)> = [(640, 640), (760, 760), (761, 761), (860, 860), (2560, 720)]
-  for height in [640, 799, 800, 1400] { sizes.push((360, height)) }
+  for height in [640, 701, 799, 800, 860, 1400] { sizes.push((360, height)) }
   for height in [720, 740, 741, 859, 860] { sizes.push((1280, height)) }
 
   var rng = random.new(1)
@@ -102,9 +100,14 @@ fn check_every_window(tab: BrowserTab, first: Size) {
 
 test "a puzzle of any shape fits every promised window, however the game stands" {
   set_time_limit(300s)
-  (notes, bells) = each((48, 11), (48, 1), (28, 6), (17, 3))
+  (notes, bells, has_touch) =
+    each((48, 11, false), (48, 11, true), (48, 1, false), (28, 6, true), (17, 11, true))
   levers = Bell.all[11 - bells..].map(bell => "{bell.letter}6{bell.letter}7{bell.letter}9").join("")
-  tab = open_tab("/#{"c1".repeat(notes)}/{"c".repeat(32)}/{levers}/{"W".repeat(40)}")
+
+  // A touch screen gets larger text and buttons.
+  tab = open_blank_tab()
+  if has_touch { tab.add_touch_screen() }
+  tab.visit("/#{"c1".repeat(notes)}/{"c".repeat(32)}/{levers}/{"W".repeat(40)}")
   check_every_window(tab, 0)
   strike(tab, "c9")
   check_every_window(tab, 10)
@@ -153,4 +156,21 @@ test "the player can look through the tune, and any move brings it back to where
     wait(5s)
     screen.check(first)
   }
+}
+
+test "the tune keeps up with Listen and comes back after it, and keeps up with the peal" {
+  set_time_limit(120s)
+  screen = Screen(open_tab(longest_peal), 360, 640)
+  screen.tab.click("Listen")
+
+  // The first 20 notes last for 40 half beats of 220ms.
+  wait(8900ms)
+  screen.check(20)
+  wait(20s)
+  screen.check(0)
+  strike(screen.tab, "E7 D8 F9 b7 a4 c6 E7 A7")
+  wait(60s)
+  screen.tab.click("Ring again")
+  wait(400ms + 8900ms)
+  screen.check(20)
 }

@@ -11,16 +11,19 @@
 .arcade {
   display: flex;
   flex: 1;
+  min-height: 76px;
   padding: 16px var(--pier) 0;
   background: repeating-linear-gradient(#0000 0 21px, #00000030 21px 23px), linear-gradient(100deg, #77687a, #453c58);
   box-shadow: inset 0 8px 8px -4px #0008;
 }
 
-.bay { display: flex; flex: 1 1 0; justify-content: center; min-width: 0; }
+.bay { display: flex; flex: 1 1 0; justify-content: center; min-width: 0; container-type: size; }
 
 .arch {
   --vault: 36px;
-  width: min(86%, 150px, 17vh);
+  --widest: min(150px, 17vh);
+  /* A bell is no taller than its bay has room for. */
+  width: min(86%, var(--widest), (100cqh - var(--vault)) * 0.8);
   padding-top: var(--vault);
   border-radius: 50% 50% 0 0 / var(--vault) var(--vault) 0 0;
   background: linear-gradient(var(--wire), var(--wire)) bottom / 2px 60% no-repeat, linear-gradient(#0c0e27, #252353 70%, #533761);
@@ -57,12 +60,12 @@ text { fill: var(--ink); font-size: 25px; font-weight: 700; text-anchor: middle;
 @media (max-height: 740px) {
   .roof { height: 34px; }
   .arcade { padding-top: 10px; }
-  .arch { --vault: 20px; width: min(86%, 12vh); }
+  .arch { --vault: 20px; --widest: 12vh; }
 }
 
 @media (max-width: 760px) {
   .roof { display: none; }
-  .arcade { padding-top: 7px; border-radius: 10px 10px 0 0; }
-  .arch { --vault: 9px; width: min(86%, 52px); }
+  .arcade { min-height: clamp(36px, 8dvh - 15px, 84px); padding-top: 5px; border-radius: 10px 10px 0 0; }
+  .arch { --vault: 6px; --widest: 52px; }
   .arch .bell { border-top-width: 3px; }
 }

@@ -33,8 +33,14 @@
 @keyframes award { from { scale: 0; rotate: -120deg; } }
 
 @media (max-width: 760px) {
-  .controls { justify-content: center; padding: 6px 8px; text-align: center; }
-  .controls p { font-size: 14px; }
+  .controls { justify-content: center; gap: 3px 8px; padding: 4px 6px; text-align: center; }
+  /* There's always room for two lines, so that a long message doesn't move the levers. */
+  .controls p { align-content: center; min-height: 32px; font-size: 14px; line-height: 16px; }
+  .buttons > * { padding-inline: 10px; font-size: 14px; }
   .medal { width: 24px; height: 24px; font-size: 13px; }
   .buttons :global(svg) { display: none; }
+}
+
+@media (max-width: 760px) and (max-height: 859px) {
+  .buttons > * { height: 32px; min-height: 0; }
 }

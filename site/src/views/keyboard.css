@@ -82,3 +82,10 @@ kbd {
   .baton { flex-wrap: wrap; align-content: center; gap: 0 2px; width: min(94%, 104px); height: 36px; min-height: 0; font-size: 15px; }
   .cap { width: 18px; height: 18px; font-size: 12px; }
 }
+
+@media (max-width: 760px) and (max-height: 700px) {
+  .keyboard { padding-block: 5px 9px; border-top-width: 4px; }
+  .column { gap: 7px; }
+  .baton { height: 32px; min-height: 0; font-size: 14px; }
+  .cap { width: 16px; height: 16px; font-size: 11px; }
+}

@@ -1,7 +1,8 @@
-main { display: grid; grid-template-columns: minmax(0, 1fr); gap: 12px; }
+main { display: flex; flex: 1; flex-direction: column; gap: 12px; }
 
 .sheet {
   display: grid;
+  grid-template-columns: minmax(0, 1fr);
   gap: 12px;
   padding: 12px 20px 10px;
   border: 1px solid #ffffff1c;
@@ -11,7 +12,7 @@ main { display: grid; grid-template-columns: minmax(0, 1fr); gap: 12px; }
 
 header { display: flex; align-items: center; gap: 24px; }
 hgroup { flex: 1; min-width: 0; }
-h2 { margin: 0; font: 400 26px / 1.2 var(--font-heading); overflow-wrap: anywhere; }
+h2 { margin: 0; font: 400 min(26px, 2.6vw) / 1.2 var(--font-heading); overflow: hidden; text-overflow: ellipsis; white-space: nowrap; }
 hgroup p { margin: 0; color: var(--faint); }
 
 .listen { flex: none; min-width: 7.5em; }
@@ -20,9 +21,11 @@ hgroup p { margin: 0; color: var(--faint); }
 dt { color: var(--faint); font-size: 11px; letter-spacing: 0.1em; text-transform: uppercase; }
 dd { margin: 0; color: var(--brass); font: 700 24px / 1.1 var(--font-sans); }
 
-.machine { display: flex; align-items: center; justify-content: center; gap: 28px; }
-.drum-case { flex: none; width: clamp(250px, min(37%, 100dvh - 310px), 410px); }
-.tower { display: flex; flex: 1; flex-direction: column; align-self: stretch; container-type: inline-size; }
+/* The drum takes whatever height the rest of the page leaves in the window. */
+.machine { display: flex; flex: 1; gap: 28px; max-height: 422px; }
+.drum-case { position: relative; flex: none; width: clamp(250px, min(37%, 100dvh - 310px), 410px); min-height: 258px; }
+.drum-case :global(.wheel) { position: absolute; height: 100%; }
+.tower { display: flex; flex: 1; flex-direction: column; container-type: inline-size; }
 
 @media (max-height: 740px) {
   main { gap: 8px; }
@@ -31,14 +34,14 @@ dd { margin: 0; color: var(--brass); font: 700 24px / 1.1 var(--font-sans); }
 }
 
 @media (max-width: 760px) {
-  main { gap: 6px; }
-  .sheet { position: relative; gap: 8px; padding: 8px 10px 4px; }
-  h2 { font-size: 19px; }
+  main { gap: 4px; }
+  .sheet { position: relative; gap: 2px; padding: 6px 10px 2px; }
+  h2 { font-size: 17px; }
   hgroup p { font-size: 12.5px; line-height: 1.3; }
-  .machine { flex-direction: column; gap: 4px; }
-  .drum-case { --others: 500px; width: min(clamp(210px, 100dvh - var(--others), 360px), 100vw - 110px); }
-  .drum-case.crowded { --others: 570px; }
-  .tower { flex: none; width: 100%; }
+  .machine { display: contents; }
+  /* The bells get the height that the drum has no use for. */
+  .drum-case { flex: 100; align-self: center; width: calc(100% - 116px); min-height: 196px; max-height: min(370px, 100vw - 120px); }
+  .tower { flex: 1 0 auto; min-height: min-content; max-height: 190px; }
 
   /* These move into the empty sky on each side of the drum. */
   .listen, .tally { position: absolute; top: calc(100% + 12px); flex-direction: column; }

@@ -11,14 +11,19 @@ import ./keyboard { Keyboard }
 import ./tune { Tune }
 import ./wheel { Wheel }
 
+// A tune that scrolls has this many pixels for a note. So the narrowest phone shows thirteen, which
+// are the last three and the next ten.
+const note_width = 24
+const notes_behind = 3
+
 pub view Play() {
   <main>
     <section class="sheet">
       <Heading/>
-      <Tune places={session.places} current={ringing.recital_place else next_place()}/>
+      <SongTune/>
     </section>
     <div class="machine" key={links.code_of(session.song.puzzle)}>
-      <div class="drum-case" class.crowded={session.song.puzzle.levers.size > 12}>
+      <div class="drum-case">
         // The key cuts to the replay and back, where the drum would otherwise spin in silence.
         <Wheel
           key={session.is_pealing}
@@ -36,6 +41,31 @@ pub view Play() {
   </main>
 }
 
+// On a small phone the tune is one line, which scrolls to keep up.
+view SongTune() {
+  live followed = ringing.recital_place else match session.verdict {
+    :unfinished(place) | :astray(place) => place
+    :solved => session.places.count(place => place.sounded is not none)
+  }
+
+  task follow {
+    // The player may have scrolled away, so any move brings it back.
+    restart on @followed, session.game.strikes, session.song
+
+    loop {
+      Window.scroll("song-tune", note_width * max(0, @followed - notes_behind), 0)
+      await Window.wait_for(["resize"])
+    }
+  }
+
+  <Tune
+    id="song-tune"
+    style.--note-width="{note_width}px"
+    places={session.places}
+    current={ringing.recital_place else next_place()}
+  />
+}
+
 fn next_place() -> Size? {
   :unfinished(rung) = session.verdict else return none
   rung
@@ -44,7 +74,7 @@ fn next_place() -> Size? {
 view Heading() {
   <header>
     <hgroup>
-      <h2>
+      <h2 title={session.song.title}>
         if navigation.song_number is some(number) { "{number}. " }
         {session.song.title}
       </h2>

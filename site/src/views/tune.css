@@ -1,5 +1,5 @@
 .tune {
-  --bead: 38px;
+  --bead: min(38px, 4.6vw);
   --rise: 40px;
   --foot: 24px;
   display: grid;
@@ -69,13 +69,33 @@ small {
 .foreseen.clash { padding: 0 2px; color: #ff8d99; }
 .stray::before, .clash::before { content: "×"; }
 
+@media (max-height: 859px) {
+  .tune.long { --rise: 28px; --foot: 21px; }
+}
+
 @media (max-height: 740px) {
   .tune { --bead: 32px; --rise: 22px; --foot: 21px; }
-  .tune.long { --rise: 28px; }
 }
 
 @media (max-width: 760px) {
   .tune { --bead: 26px; --column: 36px; --rise: 12px; --foot: 19px; row-gap: 3px; }
   .tune.long { --bead: 22px; --column: 24px; --rise: 7px; --foot: 14px; row-gap: 1px; }
   .tune.long small { font-size: 10px; line-height: 12px; }
+  /* This leaves room for the ring round the next note. */
+  #song-tune { padding: 4px 2px 0; }
+}
+
+@media (max-width: 760px) and (max-height: 799px) {
+  #song-tune {
+    --bead: clamp(22px, 80vw / var(--places), 26px);
+    --rise: 7px;
+    --foot: 14px;
+    grid-template-columns: repeat(var(--places), minmax(var(--note-width), 1fr));
+    overflow: auto hidden;
+    overscroll-behavior-x: contain;
+    scrollbar-width: thin;
+    scrollbar-color: var(--wire) transparent;
+  }
+
+  #song-tune small { font-size: 10px; line-height: 12px; }
 }

@@ -2,12 +2,18 @@
 import ../score { Place }
 
 // `current` is the place to point at.
-pub view Tune(places: [Place], current: Size?) {
+pub view Tune(places: [Place], current: Size?, ...ol) {
   pitches = places.filter_map(place => place.wanted?.semitones)
   lowest = pitches.min() else 0
   span = max(7, (pitches.max() else 0) - lowest)
 
-  <ol class="tune" class.long={places.size > 18} style.--places={places.size} aria-label="The tune">
+  <ol
+    class="tune"
+    class.long={places.size > 18}
+    style.--places={places.size}
+    aria-label="The tune"
+    ...
+  >
     for i, place in places key i {
       height = place.wanted.map(bell => F64(bell.semitones - lowest) / F64(span)) else 0.0
       <Slot place={place} height={height} is_current={current == i}/>

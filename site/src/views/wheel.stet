@@ -72,7 +72,7 @@ view Notch(pin: Bell?, count: Int) {
 
   if pin is some(bell) {
     <circle class="pin" r={radius} fill={bell.color}/>
-    <text class="pin-mark" font-size={radius * 1.2}>{bell.mark}</text>
+    <text class="pin-mark" font-size={min(24.0, radius * 1.45)}>{bell.mark}</text>
   } else {
     <circle class="bare" r="6"/>
   }
