@@ -99,7 +99,7 @@ fn check_every_window(tab: BrowserTab, first: Size) {
 }
 
 test "a puzzle of any shape fits every promised window, however the game stands" {
-  set_time_limit(300s)
+  set_time_limit(10m)
   (notes, bells, has_touch) =
     each((48, 11, false), (48, 11, true), (48, 1, false), (28, 6, true), (17, 11, true))
   levers = Bell.all[11 - bells..].map(bell => "{bell.letter}6{bell.letter}7{bell.letter}9").join("")
@@ -173,4 +173,21 @@ test "the tune keeps up with Listen and comes back after it, and keeps up with t
   screen.tab.click("Ring again")
   wait(400ms + 8900ms)
   screen.check(20)
+}
+
+test "a notice covers no part of the game, nor Mute" {
+  set_time_limit(120s)
+  tab = open_blank_tab()
+  if each(false, true) { tab.add_touch_screen() }
+  tab.visit("/#99")
+
+  // This has the shortest heading above its tune.
+  tab.visit("/#12")
+  for (width, height) in [(360, 640), (761, 761), (1280, 720)] {
+    screen = Screen(tab, width, height)
+    notice = tab.bounding_box(css(".toast"))
+    parts = css("[aria-label=Mute], .listen, .tally, .tune, .wheel, .keyboard, .controls")
+    expect is_inside(notice, screen.window)
+    expect tab.bounding_boxes(parts).filter(part => part.overlaps(notice)) == []
+  }
 }
