@@ -62,6 +62,8 @@ dialog {
   background: #191c3a;
 }
 
+.toast { overflow-wrap: anywhere; }
+
 /* Over the game, a notice goes at the top and short of Mute, where it covers nothing that's in use. */
 :root:not(:has(:modal)) .toasts { --toasts-inset: 2px 58px auto 8px; width: auto; max-width: 25rem; margin: 0 auto; }
 :root:not(:has(:modal)) .toast { padding-block: 6px; font-size: 14px; line-height: 18px; }

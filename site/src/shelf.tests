@@ -172,6 +172,16 @@ test "the end of a songbook that's taller than the window can be scrolled into v
   expect dialog.y + dialog.height <= 720.0
 }
 
+test "the offer to bring back a puzzle with the widest title fits a small phone" {
+  tab = open_tab("/")
+  tab.resize(360, 640)
+  pin_elsewhere(tab, "W".repeat(40), 1)
+  for label in ["Songbook", "Remove {"W".repeat(40)}"] { tab.click(label) }
+
+  button = tab.bounding_box("Bring it back")
+  expect button.x + button.width <= 360.0
+}
+
 type Move = pin | remove | remove_and_bring_back | go_to_song | open_link | reload | reopen
 
 data Listed { title: Text, address: Text }
