@@ -65,8 +65,8 @@ dialog {
 .toast { overflow-wrap: anywhere; }
 
 /* Over the game, a notice goes at the top and short of Mute, where it covers nothing that's in use. */
-:root:not(:has(:modal)) .toasts { --toasts-inset: 2px 58px auto 8px; width: auto; max-width: 25rem; margin: 0 auto; }
-:root:not(:has(:modal)) .toast { padding-block: 6px; font-size: 14px; line-height: 18px; }
+.page:not(.covered) .toasts { --toasts-inset: 2px 58px auto 8px; width: auto; max-width: 25rem; margin: 0 auto; }
+.page:not(.covered) .toast { padding-block: 6px; font-size: 14px; line-height: 18px; }
 
 @media (max-width: 760px) {
   :root { --pier: 4px; }

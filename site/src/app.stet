@@ -41,7 +41,9 @@ var shows_songbook = false
 var shows_help = false
 
 view Page() {
-  <div class="page dark" on.keydown={keys.press(event)}>
+  has_dialog = @shows_songbook or @shows_help or workshop.is_open
+
+  <div class="page dark" class.covered={has_dialog} on.keydown={keys.press(event)}>
     <BronzePaint/>
     <Town share_rung={score.share_rung(session.places)}/>
     <Masthead/>
