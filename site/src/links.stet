@@ -9,8 +9,14 @@ import ./songbook { Song, songs }
 pub const longest_title = 40
 pub const usual_title = "A Tune of Your Own"
 
+// A puzzle has one code and one link, in whatever order its levers come.
+fn write_in_order(puzzle: Puzzle) -> Written {
+  levers = puzzle.levers.sorted_by(lever => (lever.bell.semitones, lever.turn))
+  notation.write(Puzzle { ..puzzle, levers })
+}
+
 pub fn code_of(puzzle: Puzzle) -> Text {
-  written = notation.write(puzzle)
+  written = write_in_order(puzzle)
   "{written.tune}/{written.drum}/{written.levers}"
 }
 
@@ -21,7 +27,7 @@ pub fn title_from(text: Str) -> Text {
 }
 
 pub fn address_of(puzzle: Puzzle, title: Str) -> Href {
-  written = notation.write(puzzle)
+  written = write_in_order(puzzle)
   "#{written.tune}/{written.drum}/{written.levers}/{title_from(title)}"
 }
 

@@ -69,6 +69,16 @@ test "a result that was saved earlier counts for just the same tune, drum and le
   }
 }
 
+test "the order of the levers makes no difference to a best, and the lowest saved one counts" {
+  tab = open_tab("/#C1C1C1C1/.C../{each("C1C2C3", "C3C1C2")}/")
+  saved = `{"C1C1C1C1/.C../C2C1C3":4,"C1C1C1C1/.C../C3C2C1":3,"C1C1C1C1/.C../C2C3C1":4,"junk":1}`
+  tab.store(:local, "carillon-progress", "\{\"fewest_strikes\":{saved}}")
+  expect tally(tab)[2] == "3"
+  strike(tab, "C3 C3")
+  tab.visit("/#C1C1C1C1/.C../C1C3C2/")
+  expect tally(tab) == ["0", "2", "2"]
+}
+
 test "a best on song 8's old machine doesn't carry over, and the hints reach par on the new one" {
   tab = open_tab("/#1")
   buns = "E2D2C4E2D2C4/D.C...../C1C2D1D4E3E8"

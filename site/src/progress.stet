@@ -2,7 +2,7 @@
 import json { Json }
 import storage
 import ./game { Game }
-import ./links { code_of }
+import ./links { code_of, puzzle_coded }
 import ./puzzle { Puzzle, is_solution }
 
 // The key is the whole puzzle, so a result never passes to a song that's been moved or pinned anew.
@@ -11,7 +11,20 @@ Progress is Json
 
 live saved = storage.slot("carillon-progress", Progress {})
 
-pub fn best(puzzle: Puzzle) -> Int? { @saved.value.fewest_strikes.get(code_of(puzzle)) }
+live bests = lowest_for_each_puzzle(@saved.value.fewest_strikes)
+
+pub fn best(puzzle: Puzzle) -> Int? { @bests.get(code_of(puzzle)) }
+
+// An older page saved a result under its levers as they were written, so a puzzle may have several.
+fn lowest_for_each_puzzle(results: Map<Text, Int>) -> Map<Text, Int> {
+  var lowest = Map<Text, Int>()
+  for written, strikes in results {
+    code = code_of(puzzle_coded(written) else continue)
+    lowest[code] = min(strikes, lowest.get(code) else strikes)
+  }
+
+  lowest
+}
 
 pub fn record(game: Game) {
   // Every caller has to prove this, so a result is kept only for the whole tune.

@@ -10,17 +10,33 @@ import ./puzzle { Puzzle }
 pub data Label { title: Text, par: Int, order: Int }
 Label is Json
 
-pub data Pinned { key code: Text, puzzle: Puzzle, label: Label }
+pub data Pinned { key code: Text, saved_as: Text, puzzle: Puzzle, label: Label }
 
-// Each puzzle has a record of its own, under its code. So it's listed once, and a tab that saves
-// one can't write over any other.
+// Each puzzle has a record of its own, under its code, so a tab that saves one can't write over any
+// other. An older page left the levers unsorted in that key, so a puzzle may have several records.
 live saved = storage.records<Label>("carillon-puzzles")
 
-pub live newest_first = @saved.all
-  .map((code, label) => links.puzzle_coded(code).map(puzzle => Pinned { code, puzzle, label }))
+live records = @saved.all
+  .map((saved_as, label) => read_record(saved_as, label))
   .filter_map(pinned => pinned)
-  .sorted_by(pinned => (pinned.label.order, pinned.code[..]))
+  .sorted_by(pinned => (pinned.label.order, pinned.saved_as[..]))
   .reversed()
+
+pub live newest_first = first_of_each_puzzle(@records)
+
+fn read_record(saved_as: Str, label: Label) -> Pinned? {
+  puzzle = try links.puzzle_coded(saved_as)
+  Pinned { code: code_of(puzzle), saved_as, puzzle, label }
+}
+
+fn first_of_each_puzzle(all_pinned: [Pinned]) -> List<Pinned> {
+  var firsts = Map<Text, Pinned>()
+  for pinned in all_pinned {
+    if not firsts.has(pinned.code) { firsts[pinned.code] = pinned }
+  }
+
+  firsts.values()
+}
 
 pub fn add(puzzle: Puzzle, title: Str) {
   par = best_solution(puzzle)?.size else panic("the pinsmith's puzzles can be solved")
@@ -34,8 +50,10 @@ pub fn add(puzzle: Puzzle, title: Str) {
 pub action remove(code: Text) {
   overlap if running
 
-  label = copy @saved.all.get(code) else return
-  @saved.remove(code)
+  removed = @records.filter(pinned => pinned.code == code)
+  label = copy removed.first()?.label else return
+  for pinned in removed { @saved.remove(pinned.saved_as) }
+
   if not await toasts.show_with_button("“{label.title}” was removed.", "Bring it back") { return }
 
   // It may have been pinned again in the meantime.

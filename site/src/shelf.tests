@@ -163,6 +163,21 @@ test "bringing back a puzzle that has been pinned again keeps its newer title" {
   expect titles(tab) == ["New"]
 }
 
+test "records that differ only in the order of their levers are listed, and removed, as one" {
+  tab = open_tab("/#C1D1/D/C2D1C1/")
+  for (levers, title, order) in [("C1C2D1", "Old", 1), ("D1C2C1", "New", 3), ("C2C1", "Other", 2)] {
+    label = json.encode(Label { title, par: 1, order })
+    tab.store_file("carillon-puzzles/C1D1/D/{levers}", label.bytes)
+  }
+
+  tab.click("Songbook")
+  expect titles(tab) == ["New", "Other"] and marks(tab, ".shelf [aria-current] strong") == "New"
+  tab.click("Remove New")
+  expect titles(tab) == ["Other"]
+  tab.click("Bring it back")
+  expect titles(tab) == ["New", "Other"]
+}
+
 test "the end of a songbook that's taller than the window can be scrolled into view" {
   tab = open_tab("/")
   tab.resize(1280, 720)

@@ -38,6 +38,8 @@ pub view Contents(on.close) {
 }
 
 view Shelf(on.choose) {
+  playing = links.code_of(session.song.puzzle)
+
   <h3>"Your puzzles"</h3>
   <ol class="shelf" tabindex="-1">
     for pinned in shelf.newest_first {
@@ -47,7 +49,7 @@ view Shelf(on.choose) {
           puzzle={pinned.puzzle}
           par={pinned.label.par}
           href={links.address_of(pinned.puzzle, pinned.label.title)}
-          aria-current={if session.song.puzzle == pinned.puzzle { "page" }}
+          aria-current={if pinned.code == playing { "page" }}
           on.click={on.choose()}
         />
         <button
