@@ -2,6 +2,7 @@
 import ./drum { Lever, bells_of }
 import ./game { Game }
 import ./hints { Hint }
+import ./report { Report, many_ways }
 
 pub fn lever_name(lever: Lever) -> Text {
   "Strike {lever.bell.spoken}, {lever.turn.with_noun("notch", "notches")}"
@@ -27,6 +28,14 @@ pub fn advice(hint: Hint) -> Text {
   match hint {
     :strike(lever) => "Hint: strike {lever.bell.spoken} +{lever.turn}."
     :take_back(count) => "Hint: par is out of reach from here. Undo {strike_count(count)}."
+  }
+}
+
+pub fn finding(found: Report, notes: Size) -> Text {
+  match found {
+    :solvable(par, ways) if ways == many_ways => "Par {par}, in over {many_ways - 1} ways."
+    :solvable(par, ways) => "Par {par}, in {ways.with_noun("way", "ways")}."
+    :unsolvable(rung) => "No solution: {rung} of {notes} notes can be rung."
   }
 }
 
