@@ -62,6 +62,9 @@ dialog {
   background: #191c3a;
 }
 
+/* What can be done to the note, the notch or the lever that's chosen in the workshop. */
+.tools { display: flex; flex-wrap: wrap; gap: 6px; }
+
 .toast { overflow-wrap: anywhere; }
 
 /* Over the game, a notice goes at the top and short of Mute, where it covers nothing that's in use. */

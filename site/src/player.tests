@@ -16,6 +16,14 @@ pub fn tally(tab: BrowserTab) -> List<Text> { tab.texts(css(".tally dd")) }
 
 pub fn marks(tab: BrowserTab, selector: Str) -> Text { tab.texts(css(selector)).join(" ") }
 
+// The workshop's tune, written as in "E2 D2 C4".
+pub fn drafted_tune(tab: BrowserTab) -> Text {
+  tab.texts(css(".note")).map(note => note.words().list().join("")).join(" ")
+}
+
+// Notes are counted from 1, as the page counts them.
+pub fn choose_note(tab: BrowserTab, number: Int) { tab.click(css(".note:nth-child({number})")) }
+
 pub data Ear {}
 
 pub Ear is Speaker {

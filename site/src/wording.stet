@@ -8,6 +8,8 @@ pub fn lever_name(lever: Lever) -> Text {
   "Strike {lever.bell.spoken}, {lever.turn.with_noun("notch", "notches")}"
 }
 
+pub fn length_name(length: Int) -> Text { length.with_noun("half beat", "half beats") }
+
 fn strike_count(count: Int) -> Text { count.with_noun("strike", "strikes") }
 
 pub fn standing(game: Game, par: Int) -> Text {

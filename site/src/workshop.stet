@@ -3,6 +3,7 @@ import router
 import storage
 import widgets/toasts
 import ./bell { Bell }
+import ./draft { NoteChange, TuneChange, changed_tune }
 import ./links
 import ./notation { most_notes }
 import ./pinsmith { Level, Pinsmith, rounds_for_a_draft }
@@ -16,9 +17,9 @@ pub const batches = 100
 
 const drafts = 6
 
-type Change = add(Note) | remove_last | replace(List<Note>)
+pub type Choice = note(place: Size)
 
-live saved_tune = storage.slot("carillon-draft", "")
+live saved_tune = storage.slot("carillon-draft", "", on.outside_change: let_go())
 pub live tune = notation.parse_tune(@saved_tune.value) else []
 
 live saved_title = storage.slot("carillon-title", "")
@@ -27,6 +28,12 @@ pub live title = @saved_title.value
 pub var is_open = false
 pub var batches_done = 0
 
+pub var chosen: Choice? = none
+pub live chosen_note = if @chosen is some(:note(place)) { some(place) } else { none }
+
+// Whatever is chosen is there to be seen.
+tested claim if @chosen_note is some(place) { @is_open and place < @tune.size }
+
 pub fn open() {
   session.hush()
   @is_open = true
@@ -34,9 +41,21 @@ pub fn open() {
 
 pub fn close() {
   pin_drum.stop()
+  leave()
+}
+
+fn leave() {
   session.hush()
+  let_go()
   @is_open = false
 }
+
+// Choosing the same one again lets it go.
+pub fn choose(choice: Choice) {
+  @chosen = if @chosen == choice { none } else { some(choice) }
+}
+
+pub fn let_go() { @chosen = none }
 
 pub fn set_title(text: Str) { @saved_title.set(text) }
 
@@ -46,6 +65,16 @@ pub fn add_note(bell: Bell, length: Length) {
 
 pub fn remove_note() { _ = change_tune(:remove_last) }
 
+pub fn change_note(change: NoteChange) {
+  place = @chosen_note else return
+  shown = copy @tune
+  if change_tune(:at(place, change)) != shown or change == :remove {
+    let_go()
+  } else if change is :set_bell(bell) {
+    ringing.ring(bell)
+  }
+}
+
 // Offers to bring back the tune that was there, which in turn offers to bring back this one.
 pub action replace_tune(notes: List<Note>) {
   overlap if running
@@ -53,6 +82,7 @@ pub action replace_tune(notes: List<Note>) {
   var wanted = notes
   loop {
     notice = if wanted.is_empty() { "The tune was cleared." } else { "The tune was replaced." }
+    let_go()
     wanted = change_tune(:replace(wanted))
     if wanted.is_empty() { return }
     if not await toasts.show_with_button(notice, "Bring it back") { return }
@@ -60,22 +90,18 @@ pub action replace_tune(notes: List<Note>) {
 }
 
 // Changes the newest saved tune, which may be another tab's, and returns what that was.
-fn change_tune(change: Change) -> List<Note> {
+fn change_tune(change: TuneChange) -> List<Note> {
   // An offer can be taken up after the workshop has closed, when it's the game's tune that plays.
   if @is_open { session.hush() }
+  shown = copy @tune
   @saved_tune.change(it => {
     earlier = notation.parse_tune(it) else []
-    it = notation.write_tune(changed(earlier, change))
+
+    // In a tune that this tab has yet to see, the same place may be another note's.
+    if change is :at(_, _) and earlier != shown { return earlier }
+    if changed_tune(earlier, change) is some(notes) { it = notation.write_tune(notes) }
     earlier
   })
-}
-
-fn changed(notes: [Note], change: Change) -> List<Note> {
-  match change {
-    :add(note) => if notes.size < most_notes { notes + [note] } else { notes }
-    :remove_last => notes[..max(0, notes.size - 1)]
-    :replace(others) => others
-  }
 }
 
 // Opens the puzzle when it's ready. The work is done in batches, so that the page stays alive.
@@ -91,7 +117,6 @@ pub action pin_drum(level: Level) {
   }
 
   shelf.add(smith.best_puzzle(), @title)
-  session.hush()
-  @is_open = false
+  leave()
   router.push(links.address_of(smith.best_puzzle(), @title))
 }

@@ -55,7 +55,7 @@ test "a tune that's too short can't be pinned, and a full one takes no more" {
 
 test "notes are played back at the lengths that were chosen, until the workshop closes" {
   tab = compose([])
-  tab.click("Long")
+  tab.click("4 half beats")
   for bell in ["C", "D", "E"] { tab.click("Add {bell}") }
 
   tab.click("Play it")

@@ -12,7 +12,10 @@ fieldset { display: grid; gap: 14px; min-width: 0; margin: 0; padding: 0; border
   background: var(--night);
 }
 
-.draft > button, .draft > small { justify-self: center; }
+.draft > button { justify-self: center; }
+.caption { display: flex; flex-wrap: wrap; align-items: center; justify-content: space-between; gap: 6px 12px; }
+.lengths { display: flex; align-items: center; gap: 10px; }
+.lengths button { min-width: 34px; }
 small { color: var(--faint); }
 
 .bells { display: grid; grid-template-columns: repeat(11, 1fr); }

@@ -5,27 +5,22 @@ import ../links { longest_title, usual_title }
 import ../notation { most_notes }
 import ../pinsmith { Level }
 import ../puzzle { Length }
-import ../ringing
-import ../score
 import ../session
+import ../wording
 import ../workshop { fewest_notes }
 import ./belfry { HangingBell }
 import ./panel { Panel }
-import ./tune { Tune }
+import ./stave { NoteTools, Stave }
 
-table NoteValue | label: Str | length: Length {
-  short         | "Short"    | 1
-  medium        | "Medium"   | 2
-  long          | "Long"     | 4
-}
+const lengths: List<Length> = [1, 2, 3, 4, 6, 8]
 
-var note_value = NoteValue.medium
+var new_length: Length = 2
 var level = Level.tricky
 
 pub view Composer() {
   <Panel title="Workshop" on.close={workshop.close()}>
     <p>
-      "Tap out a tune on the bells. The pinsmith will make a puzzle of it, for you to solve or to send to a friend."
+      "Tap out a tune on the bells, and choose any note to change it. The pinsmith will make a puzzle of it, for you to solve or to send to a friend."
     </p>
     <fieldset disabled={workshop.pin_drum.running} aria-label="Your tune">
       <Bells/>
@@ -50,9 +45,18 @@ view Draft() {
         "Or start from {session.song.title}"
       </button>
     } else {
-      <Tune places={score.places(workshop.tune, [], [])} current={ringing.recital_place}/>
+      <Stave/>
     }
-    <small role="status">{count_notes(workshop.tune.size)}</small>
+    <div class="caption">
+      <small role="status">
+        if workshop.chosen_note is some(place) {
+          "Note {place + 1} of {workshop.tune.size}: pick its bell or its length above."
+        } else {
+          {count_notes(workshop.tune.size)}
+        }
+      </small>
+      if not workshop.tune.is_empty() { <NoteTools new_length={@new_length}/> }
+    </div>
   </div>
 }
 
@@ -65,13 +69,15 @@ fn count_notes(count: Size) -> Text {
 }
 
 view Bells() {
+  is_changing = workshop.chosen_note is not none
+
   <div class="bells">
     for bell in Bell.all {
       <button
         class="plain"
-        aria-label="Add {bell.spoken}"
-        disabled={workshop.tune.size == most_notes}
-        on.click={workshop.add_note(bell, @note_value.length)}
+        aria-label={if is_changing { "Change the note to {bell.spoken}" } else { "Add {bell.spoken}" }}
+        disabled={workshop.tune.size == most_notes and not is_changing}
+        on.click={if is_changing { workshop.change_note(:set_bell(bell)) } else { workshop.add_note(bell, @new_length) }}
       >
         <HangingBell bell={bell}/>
       </button>
@@ -79,17 +85,34 @@ view Bells() {
   </div>
 }
 
+view Lengths() {
+  chosen = workshop.chosen_note.map(place => workshop.tune[place])
+
+  <div class="lengths">
+    <small>"Half beats"</small>
+    <div
+      class="segmented"
+      role="group"
+      aria-label={if chosen is none { "Length of the next note" } else { "Length of the chosen note" }}
+    >
+      for length in lengths {
+        <button
+          aria-label={wording.length_name(length)}
+          aria-pressed={length == (chosen?.length else @new_length)}
+          on.click={if chosen is none { @new_length = length } else { workshop.change_note(:set_length(length)) }}
+        >
+          {length}
+        </button>
+      }
+    </div>
+  </div>
+}
+
 view Tools() {
   is_empty = workshop.tune.is_empty()
 
   <div class="row">
-    <div class="segmented" role="group" aria-label="Length of the next note">
-      for choice in NoteValue.all {
-        <button aria-pressed={@note_value == choice} on.click={@note_value = choice}>
-          {choice.label}
-        </button>
-      }
-    </div>
+    <Lengths/>
     <button class="end" disabled={is_empty} on.click={session.toggle_recital(workshop.tune)}>
       if not session.is_performing {
         <Icon name={icons.play}/>"Play it"
@@ -97,7 +120,7 @@ view Tools() {
         <Icon name={icons.square}/>"Stop it"
       }
     </button>
-    <button disabled={is_empty} on.click={workshop.remove_note()}>"Remove a note"</button>
+    <button disabled={is_empty or workshop.chosen_note is not none} on.click={workshop.remove_note()}>"Remove a note"</button>
     <button disabled={is_empty} on.click={workshop.replace_tune([])}>"Clear"</button>
   </div>
 }

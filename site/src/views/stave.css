@@ -1,0 +1,58 @@
+.stave {
+  --bead: 26px;
+  --rise: 22px;
+  --foot: 20px;
+  display: grid;
+  grid-template-columns: repeat(auto-fill, minmax(31px, 1fr));
+  row-gap: 4px;
+}
+
+.note {
+  position: relative;
+  height: calc(var(--bead) + var(--rise) + var(--foot) + 4px);
+  min-width: 0;
+  padding: 0;
+  border-radius: 8px;
+  /* The lines of a stave. */
+  background: repeating-linear-gradient(#ffffff14 0 1px, transparent 1px 24.6%) top / 100% calc(100% - var(--foot)) no-repeat;
+  cursor: pointer;
+  touch-action: manipulation;
+}
+
+.note:hover { background-color: #ffffff12; }
+.note:focus-visible { z-index: 1; outline: 2px solid #fff; outline-offset: 0; }
+.note[aria-pressed="true"] { background-color: #f0c67426; box-shadow: inset 0 0 0 1px var(--brass); }
+
+.bead, .length { position: absolute; left: 50%; translate: -50%; }
+
+.bead {
+  bottom: calc(var(--foot) + var(--height) * var(--rise));
+  display: grid;
+  place-items: center;
+  width: var(--bead);
+  height: var(--bead);
+  border: 2px solid var(--bell);
+  border-radius: 50%;
+  background: var(--night);
+  color: var(--bell);
+  font: 700 14px / 1 var(--font-sans);
+  transition: background 0.15s, box-shadow 0.15s;
+}
+
+[aria-pressed="true"] .bead { background: var(--bell); color: var(--ink); }
+[aria-current] .bead { box-shadow: 0 0 0 2px #fff, 0 0 14px 3px var(--bell); }
+
+/* The rule under the number is as long as the note. */
+.length {
+  bottom: 3px;
+  width: 100%;
+  padding-bottom: 3px;
+  background: linear-gradient(var(--bell), var(--bell)) bottom / calc(var(--length) * 3px) 2px no-repeat;
+  color: var(--faint);
+  font: 600 11px / 12px var(--font-sans);
+  text-align: center;
+}
+
+@media (max-width: 760px) {
+  .stave { --rise: 8px; grid-template-columns: repeat(auto-fill, minmax(29px, 1fr)); row-gap: 0; }
+}

@@ -1,0 +1,69 @@
+// The draft's tune, in which any note can be chosen and changed.
+import icons { Icon }
+import ../notation { most_notes }
+import ../puzzle { Length, Note }
+import ../ringing
+import ../wording
+import ../workshop
+import ./rack { Rack }
+
+pub view Stave() {
+  pitches = workshop.tune.map(note => note.bell.semitones)
+  lowest = pitches.min() else 0
+  span = max(7, (pitches.max() else 0) - lowest)
+
+  <Rack id="notes" class="stave" aria-label="Notes">
+    for place, note in workshop.tune key place {
+      <NoteButton place={place} note={note} height={F64(note.bell.semitones - lowest) / F64(span)}/>
+    }
+  </Rack>
+}
+
+view NoteButton(place: Size, note: Note, height: F64) {
+  <button
+    class="plain note"
+    style.--bell={note.bell.color}
+    style.--height={height}
+    style.--length={note.length}
+    tabindex={if place == (workshop.chosen_note else 0) { 0 } else { -1 }}
+    aria-label="Note {place + 1}: {note.bell.spoken}, {wording.length_name(note.length)}"
+    aria-pressed={workshop.chosen_note == place}
+    aria-current={if ringing.recital_place == place { "step" }}
+    on.click={workshop.choose(:note(place))}
+  >
+    <span class="bead">{note.bell.mark}</span>
+    <span class="length">{note.length}</span>
+  </button>
+}
+
+pub view NoteTools(new_length: Length) {
+  chosen = workshop.chosen_note
+
+  fn leave() {
+    place = workshop.chosen_note else return
+    workshop.let_go()
+    await rack.focus("notes", place)
+  }
+
+  fn remove() {
+    place = workshop.chosen_note else return
+    workshop.change_note(:remove)
+    await rack.focus("notes", place)
+  }
+
+  <div class="tools" role="group" aria-label="The chosen note">
+    <button
+      aria-label="Insert a note before it"
+      disabled={chosen is none or workshop.tune.size == most_notes}
+      on.click={workshop.change_note(:put_before(new_length))}
+    >
+      <Icon name={icons.between_vertical_start}/>"Insert before"
+    </button>
+    <button aria-label="Remove the note" disabled={chosen is none} on.click={await remove()}>
+      <Icon name={icons.trash_2}/>"Remove"
+    </button>
+    <button disabled={chosen is none} on.click={await leave()}>
+      <Icon name={icons.check}/>"Done"
+    </button>
+  </div>
+}
