@@ -8,8 +8,16 @@ with test_tabs, Speaker = Ear {}
 type Change = add | remove | clear | start_from_song | bring_back(pick: u8) | add_in_another_tab
 type Changes = List<Change> where it.size <= 12
 
-// A tune is a letter for each note. `offered` has the tunes that can be brought back, newest first.
-data Sitting { tab: BrowserTab, tune: Text = "", offered: List<Text> = [] }
+// The title and the machine are either blank or the song's. Clear's offer holds neither.
+data Offer { tune: Text, is_copied: Bool? }
+
+// A tune is a letter for each note. `offered` has what can be brought back, newest first.
+data Sitting {
+  tab: BrowserTab,
+  tune: Text = "",
+  is_copied: Bool = false,
+  offered: List<Offer> = [],
+}
 
 fn saved_form(tune: Str) -> Text { "\"{tune.bytes.map(letter => "{Char(letter)}2").join("")}\"" }
 
@@ -25,17 +33,17 @@ fn Sitting.make(edit self, change: Change) {
     }
     :clear if @tab.is_enabled("Clear") => {
       @tab.click("Clear")
-      @replace_tune("")
+      @replace(Offer { tune: "", is_copied: none })
     }
-    :start_from_song if @tab.is_visible("Or start from Scale") => {
-      @tab.click("Or start from Scale")
-      @replace_tune("CDE")
+    :start_from_song => {
+      @tab.click("Start from Scale")
+      @replace(Offer { tune: "CDE", is_copied: true })
     }
     :bring_back(pick) if not @offered.is_empty() => {
       index = Int(pick) % @offered.size
       @tab.click(css(".toast:nth-child({index + 1}) button", text: "Bring it back"))
       chosen = @offered.remove(index)
-      @replace_tune(chosen)
+      @replace(chosen)
     }
     :add_in_another_tab => {
       // This tab doesn't hear of it, so it goes on showing the old tune.
@@ -48,12 +56,20 @@ fn Sitting.make(edit self, change: Change) {
 
   expect marks(@tab, ".draft .bead").replace(" ", "") == @tune
   expect @tab.stored(:local, "carillon-draft") == saved_form(@tune)
+  expect @tab.value("Title") == if @is_copied { "Scale" } else { "" }
+  expect (@tab.stored(:local, "carillon-machine") == `"DE/C2"`) == @is_copied
   expect @tab.count(css(".toast")) == @offered.size
 }
 
-fn Sitting.replace_tune(edit self, tune: Str) {
-  if not @tune.is_empty() { @offered.insert(0, @tune) }
-  @tune = tune
+fn Sitting.replace(edit self, wanted: Offer) {
+  replaced = Offer {
+    tune: @tune,
+    is_copied: if wanted.is_copied is none { none } else { some(@is_copied) },
+  }
+
+  if not replaced.tune.is_empty() or replaced.is_copied == true { @offered.insert(0, replaced) }
+  @tune = wanted.tune
+  @is_copied = wanted.is_copied else @is_copied
 }
 
 fn sit_through(changes: [Change]) {

@@ -1,7 +1,34 @@
-// The changes that the workshop can make to a draft. None of them can break a limit.
+// A puzzle that's being made, and the changes to it. None of them can break a limit.
 import ./bell { Bell }
-import ./notation { most_notes }
+import ./drum { Drum, Lever }
+import ./notation { fits_keyboard, most_notches, most_notes }
 import ./puzzle { Length, Note }
+
+pub data Draft { tune: List<Note>, title: Text, machine: Machine }
+
+pub type Machine { pub readonly drum: Drum, pub readonly levers: List<Lever> }
+
+pub const bare_machine = Machine { drum: Drum { notches: List.filled(12, none) }, levers: [] }
+
+pub fn Draft.is_blank(self) -> Bool {
+  @tune.is_empty() and @title.is_blank() and @machine == bare_machine
+}
+
+// Returns none if that would break a limit.
+pub fn machine_of(drum: Drum, levers: [Lever]) -> Machine? {
+  if drum.notches.size > most_notches or not fits_keyboard(levers) { return none }
+  Machine { drum, levers }
+}
+
+// A machine is saved as it is in a link, as "drum/levers".
+pub fn write_machine(machine: Machine) -> Text {
+  "{notation.write_drum(machine.drum)}/{notation.write_levers(machine.levers)}"
+}
+
+pub fn parse_machine(text: Str) -> Machine? {
+  (drum, levers) = text.cut('/')
+  machine_of(try notation.parse_drum(drum), try notation.parse_levers(try levers))
+}
 
 pub type TuneChange = add(Note) | remove_last | replace(List<Note>) | at(place: Size, NoteChange)
 

@@ -7,21 +7,27 @@ import ./puzzle { Length, Note, Puzzle }
 
 // A link can come from anyone, and these are the most that the page has room to draw.
 pub const most_notes = 48
-const most_notches = 32
-const most_levers_for_a_bell = 3
+pub const most_notches = 32
+pub const most_levers_for_a_bell = 3
 
 pub data Written { tune: Text, drum: Text, levers: Text }
 
 pub fn write(puzzle: Puzzle) -> Written {
   Written {
     tune: write_tune(puzzle.tune),
-    drum: puzzle.drum.notches.map(pin => pin?.letter else ".").join(""),
-    levers: puzzle.levers.map(lever => "{lever.bell.letter}{lever.turn}").join(""),
+    drum: write_drum(puzzle.drum),
+    levers: write_levers(puzzle.levers),
   }
 }
 
 pub fn write_tune(tune: [Note]) -> Text {
   tune.map(note => "{note.bell.letter}{note.length}").join("")
+}
+
+pub fn write_drum(drum: Drum) -> Text { drum.notches.map(pin => pin?.letter else ".").join("") }
+
+pub fn write_levers(levers: [Lever]) -> Text {
+  levers.map(lever => "{lever.bell.letter}{lever.turn}").join("")
 }
 
 pub fn parse(written: Written) -> Puzzle? {
@@ -58,7 +64,7 @@ pub fn parse_levers(text: Str) -> List<Lever>? {
   levers
 }
 
-fn parse_drum(text: Str) -> Drum? {
+pub fn parse_drum(text: Str) -> Drum? {
   var notches = List<Bell?>()
   for letter in text.replace(" ", "").bytes {
     notches.push(if letter == '.' { none } else { some(try parse_bell(letter)) })
@@ -68,7 +74,7 @@ fn parse_drum(text: Str) -> Drum? {
   Drum { notches }
 }
 
-fn fits_keyboard(levers: [Lever]) -> Bool {
+pub fn fits_keyboard(levers: [Lever]) -> Bool {
   Set.of(levers).size == levers.size
     and Bell.all.all(bell => levers.count(lever => lever.bell == bell) <= most_levers_for_a_bell)
 }

@@ -21,6 +21,14 @@ pub fn drafted_tune(tab: BrowserTab) -> Text {
   tab.texts(css(".note")).map(note => note.words().list().join("")).join(" ")
 }
 
+pub fn report(tab: BrowserTab) -> Text { marks(tab, ".report [role=status]") }
+
+// The number of the note that the report marks.
+pub fn marked(tab: BrowserTab) -> Int? {
+  if tab.count(css(".marked")) == 0 { return none }
+  tab.name_of(css(".marked")).cut(':').0.strip_prefix("Note ")?.to_int()
+}
+
 // Notes are counted from 1, as the page counts them.
 pub fn choose_note(tab: BrowserTab, number: Int) { tab.click(css(".note:nth-child({number})")) }
 

@@ -123,7 +123,7 @@ test "however a tune is asked for, and however the drum ends, its bells come one
       tab.click(css(".listen"))
     }
     :in_workshop => {
-      for label in ["Workshop", "Or start from Hot Cross Buns", "Play it"] { tab.click(label) }
+      for label in ["Workshop", "Start from Hot Cross Buns", "Play it"] { tab.click(label) }
     }
   }
 

@@ -86,12 +86,12 @@ test "a new puzzle comes first though the clock was set back, and damaged ones s
 test "a puzzle that can't be saved still opens, and the player is told" {
   set_time_limit(120s)
   tab = open_tab("/")
-  for label in ["Workshop", "Or start from Hot Cross Buns"] { tab.click(label) }
+  for label in ["Workshop", "Start from Hot Cross Buns"] { tab.click(label) }
 
   tab.set_storage_full(true)
   tab.click("Pin the drum")
   wait(1s)
-  expect marks(tab, "h2") == "A Tune of Your Own"
+  expect marks(tab, "h2") == "Hot Cross Buns"
   expect tab.has_text(role(:alert), "saved")
 }
 

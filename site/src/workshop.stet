@@ -1,16 +1,21 @@
-// The tune that the player is composing, and the work of making a puzzle of it.
+// The draft that the player is working on, and the work of making a puzzle of it.
 import router
 import storage
 import widgets/toasts
 import ./bell { Bell }
-import ./draft { NoteChange, TuneChange, changed_tune }
+import ./draft {
+  Draft, NoteChange, TuneChange, bare_machine, changed_tune, machine_of, parse_machine,
+  write_machine,
+}
 import ./links
 import ./notation { most_notes }
 import ./pinsmith { Level, Pinsmith, rounds_for_a_draft }
-import ./puzzle { Length, Note }
+import ./puzzle { Length, Note, Puzzle }
+import ./report { report_on }
 import ./ringing
 import ./session
 import ./shelf
+import ./songbook { Song }
 
 pub const fewest_notes = 6
 pub const batches = 100
@@ -24,6 +29,12 @@ pub live tune = notation.parse_tune(@saved_tune.value) else []
 
 live saved_title = storage.slot("carillon-title", "")
 pub live title = @saved_title.value
+
+live saved_machine = storage.slot("carillon-machine", "", on.outside_change: let_go())
+pub live machine = parse_machine(@saved_machine.value) else bare_machine
+
+live drafted = Puzzle { tune: @tune, drum: @machine.drum, levers: @machine.levers }
+pub live report = if @tune.size < fewest_notes { none } else { some(report_on(@drafted)) }
 
 pub var is_open = false
 pub var batches_done = 0
@@ -89,6 +100,31 @@ pub action replace_tune(notes: List<Note>) {
   }
 }
 
+// Offers to bring back the whole draft in the same way.
+pub action start_from(song: Song) {
+  overlap if running
+
+  copied =
+    machine_of(song.puzzle.drum, song.puzzle.levers) else panic("a song is within the limits")
+  var wanted = Draft { tune: song.puzzle.tune, title: song.title, machine: copied }
+  loop {
+    wanted = swap_draft(wanted)
+    if wanted.is_blank() { return }
+    if not await toasts.show_with_button("The draft was replaced.", "Bring it back") { return }
+  }
+}
+
+// Returns the newest saved draft, which may be another tab's.
+fn swap_draft(wanted: Draft) -> Draft {
+  let_go()
+  written = @saved_machine.change(it => replace(edit it, write_machine(wanted.machine)))
+  Draft {
+    tune: change_tune(:replace(wanted.tune)),
+    title: @saved_title.change(it => replace(edit it, wanted.title)),
+    machine: parse_machine(written) else bare_machine,
+  }
+}
+
 // Changes the newest saved tune, which may be another tab's, and returns what that was.
 fn change_tune(change: TuneChange) -> List<Note> {
   // An offer can be taken up after the workshop has closed, when it's the game's tune that plays.
@@ -109,6 +145,9 @@ pub action pin_drum(level: Level) {
   skip if running
 
   if @tune.size < fewest_notes { return }
+
+  // Meanwhile, an offer or another tab may put a different draft in this one's place.
+  name = copy @title
   var smith = Pinsmith(@tune, level, Random.below(1_000_000_000))
   for batch in 0..batches {
     @batches_done = batch
@@ -116,7 +155,7 @@ pub action pin_drum(level: Level) {
     smith.tinker(drafts * rounds_for_a_draft / batches)
   }
 
-  shelf.add(smith.best_puzzle(), @title)
+  shelf.add(smith.best_puzzle(), name)
   leave()
-  router.push(links.address_of(smith.best_puzzle(), @title))
+  router.push(links.address_of(smith.best_puzzle(), name))
 }

@@ -89,7 +89,7 @@ test "Play it waits for the game's drum to stop" {
 test "a playback that's waiting for the drum can be called off" {
   tab = open_tab("/")
   strike(tab, "E8")
-  for label in ["Workshop", "Or start from Hot Cross Buns", "Play it"] { tab.click(label) }
+  for label in ["Workshop", "Start from Hot Cross Buns", "Play it"] { tab.click(label) }
 
   tab.click(each("Stop it", "Remove a note", "Close"))
   wait(10s)
@@ -167,7 +167,7 @@ test "a look at the workshop leaves the game in hand, and its drum turning" {
   tab = open_tab("/")
   strike(tab, "E8")
   tab.click("Workshop")
-  tab.click("Or start from Hot Cross Buns")
+  tab.click("Start from Hot Cross Buns")
   tab.type("Title", "deeds 1 2")
   tab.press("backspace")
   tab.click("Clear")
@@ -178,7 +178,7 @@ test "a look at the workshop leaves the game in hand, and its drum turning" {
 
 test "closing the workshop calls off the pinning" {
   tab = compose([])
-  tab.click("Or start from Hot Cross Buns")
+  tab.click("Start from Hot Cross Buns")
   expect marks(tab, ".draft .bead") == "E D C E D C"
   tab.click("Pin the drum")
   expect tab.is_disabled("Add C")

@@ -1,6 +1,10 @@
 p { margin: 0; color: var(--faint); }
 progress { width: 100%; }
-fieldset { display: grid; gap: 14px; min-width: 0; margin: 0; padding: 0; border: 0; }
+fieldset { display: grid; grid-template-columns: minmax(0, 1fr); gap: 14px; min-width: 0; margin: 0; padding: 0; border: 0; }
+
+.opening { display: flex; flex-wrap: wrap; align-items: center; justify-content: space-between; gap: 8px 16px; }
+.opening button { max-width: 100%; }
+.opening span { overflow: hidden; text-overflow: ellipsis; white-space: nowrap; }
 
 .draft {
   display: grid;
@@ -12,7 +16,6 @@ fieldset { display: grid; gap: 14px; min-width: 0; margin: 0; padding: 0; border
   background: var(--night);
 }
 
-.draft > button { justify-self: center; }
 .caption { display: flex; flex-wrap: wrap; align-items: center; justify-content: space-between; gap: 6px 12px; }
 .lengths { display: flex; align-items: center; gap: 10px; }
 .lengths button { min-width: 34px; }

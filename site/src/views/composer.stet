@@ -9,6 +9,7 @@ import ../session
 import ../wording
 import ../workshop { fewest_notes }
 import ./belfry { HangingBell }
+import ./bench { Bench }
 import ./panel { Panel }
 import ./stave { NoteTools, Stave }
 
@@ -19,34 +20,32 @@ var level = Level.tricky
 
 pub view Composer() {
   <Panel title="Workshop" on.close={workshop.close()}>
-    <p>
-      "Tap out a tune on the bells, and choose any note to change it. The pinsmith will make a puzzle of it, for you to solve or to send to a friend."
-    </p>
-    <fieldset disabled={workshop.pin_drum.running} aria-label="Your tune">
+    <fieldset disabled={workshop.pin_drum.running} aria-label="Your draft">
+      <div class="opening">
+        <p>"Tap out a tune on the bells, and choose any note to change it."</p>
+        <button on.click={workshop.start_from(session.song)}>
+          <Icon name={icons.copy_plus}/><span>"Start from {session.song.title}"</span>
+        </button>
+      </div>
       <Bells/>
       <Tools/>
       <Draft/>
       <Order/>
+      if workshop.pin_drum.running {
+        <progress
+          aria-label="Pinning the drum"
+          max={workshop.batches}
+          value={workshop.batches_done}
+        ></progress>
+      }
+      <Bench/>
     </fieldset>
-    if workshop.pin_drum.running {
-      <progress
-        aria-label="Pinning the drum"
-        max={workshop.batches}
-        value={workshop.batches_done}
-      ></progress>
-    }
   </Panel>
 }
 
 view Draft() {
   <div class="draft">
-    if workshop.tune.is_empty() {
-      <button on.click={workshop.replace_tune(session.song.puzzle.tune)}>
-        "Or start from {session.song.title}"
-      </button>
-    } else {
-      <Stave/>
-    }
+    if not workshop.tune.is_empty() { <Stave/> }
     <div class="caption">
       <small role="status">
         if workshop.chosen_note is some(place) {

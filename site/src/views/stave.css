@@ -42,6 +42,21 @@
 [aria-pressed="true"] .bead { background: var(--bell); color: var(--ink); }
 [aria-current] .bead { box-shadow: 0 0 0 2px #fff, 0 0 14px 3px var(--bell); }
 
+.marked { background-color: #d9364a33; }
+.marked .bead::after {
+  content: "×" / "";
+  position: absolute;
+  top: -8px;
+  right: -5px;
+  width: 14px;
+  border-radius: 50%;
+  background: var(--alarm);
+  color: #fff;
+  font-size: 12px;
+  line-height: 14px;
+  text-align: center;
+}
+
 /* The rule under the number is as long as the note. */
 .length {
   bottom: 3px;

@@ -20,13 +20,17 @@ pub view Stave() {
 }
 
 view NoteButton(place: Size, note: Note, height: F64) {
+  is_marked = workshop.report == :unsolvable(place)
+  remark = if is_marked { ", where your machine stops short" } else { "" }
+
   <button
     class="plain note"
+    class.marked={is_marked}
     style.--bell={note.bell.color}
     style.--height={height}
     style.--length={note.length}
     tabindex={if place == (workshop.chosen_note else 0) { 0 } else { -1 }}
-    aria-label="Note {place + 1}: {note.bell.spoken}, {wording.length_name(note.length)}"
+    aria-label="Note {place + 1}: {note.bell.spoken}, {wording.length_name(note.length)}{remark}"
     aria-pressed={workshop.chosen_note == place}
     aria-current={if ringing.recital_place == place { "step" }}
     on.click={workshop.choose(:note(place))}

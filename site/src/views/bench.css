@@ -1,0 +1,26 @@
+.report {
+  display: flex;
+  align-items: center;
+  gap: 12px;
+  padding: 8px 10px 8px 14px;
+  border: 1px solid #ffffff2a;
+  border-radius: 14px;
+  background: var(--night);
+}
+
+.report.solvable { border-color: var(--brass); background: #33270f; }
+.finding { flex: 1; min-width: 0; }
+.finding small { display: block; color: var(--faint); font-size: 11px; line-height: 14px; letter-spacing: 0.1em; text-transform: uppercase; }
+.finding p { margin: 0; font-size: 17px; line-height: 22px; }
+
+.lamp { display: grid; place-items: center; width: 34px; height: 34px; border-radius: 50%; background: #ffffff14; color: var(--faint); font-size: 18px; }
+.solvable .lamp { background: radial-gradient(circle at 35% 30%, #fff3c4, #dba02c); box-shadow: 0 0 16px #ffcf7099; color: var(--ink); }
+
+@media (max-width: 760px) {
+  .report { gap: 8px; padding: 4px 6px 4px 10px; }
+  .lamp { display: none; }
+  .finding small { font-size: 10px; line-height: 12px; }
+  /* There's always room for two lines, so that a longer report doesn't move the pins. */
+  .finding { align-content: center; min-height: 46px; }
+  .finding p { font-size: 14px; line-height: 17px; }
+}
