@@ -52,3 +52,24 @@ pub fn changed_tune(tune: [Note], change: TuneChange) -> List<Note>? {
   if notes.size > most_notes { return none }
   notes
 }
+
+pub type MachineChange =
+  | add_notch
+  | set_pin(index: Size, pin: Bell?)
+  | put_notch_before(index: Size)
+  | remove_notch(index: Size)
+
+// Returns none if there's no such notch, or the change would break a limit.
+pub fn Machine.changed(self, change: MachineChange) -> Machine? {
+  var notches = @drum.notches
+  match change {
+    :add_notch => notches.push(none)
+    :set_pin(index, _) | :put_notch_before(index) | :remove_notch(index) if index >= notches.size => return none
+    :set_pin(index, pin) => notches[index] = pin
+    :put_notch_before(index) => notches.insert(index, none)
+    :remove_notch(index) => _ = notches.remove(index)
+  }
+
+  if notches.is_empty() { return none }
+  machine_of(Drum { notches }, @levers)
+}

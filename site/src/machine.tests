@@ -1,6 +1,8 @@
 // The draft's machine, and the report on it.
 import test_tabs { BrowserTab, css, open_tab, wait }
-import ./player { Ear, choose_note, drafted_tune, marked, marks, report }
+import ./player {
+  Ear, choose_notch, choose_note, drafted_drum, drafted_tune, heard, marked, marks, report,
+}
 import ./speaker { Speaker }
 
 with test_tabs, Speaker = Ear {}
@@ -9,9 +11,15 @@ fn click_all(tab: BrowserTab, labels: [Str]) {
   for label in labels { tab.click(label) }
 }
 
+fn open_bench(address: Str) -> BrowserTab {
+  tab = open_tab(address)
+  click_all(tab, ["Workshop", "Make the machine by hand"])
+  tab
+}
+
 fn copy_of_song_1() -> BrowserTab {
-  tab = open_tab("/#1")
-  click_all(tab, ["Workshop", "Start from Hot Cross Buns"])
+  tab = open_bench("/#1")
+  tab.click("Start from Hot Cross Buns")
   tab
 }
 
@@ -80,4 +88,63 @@ test "two tabs share a draft, as one changes it, replaces it and brings it back"
       tab.click("Workshop")
     }
   }
+}
+
+test "the machine is folded away until it's asked for, and begins as 12 bare notches" {
+  tab = open_tab("/")
+  tab.click("Workshop")
+  expect not tab.is_visible("Add a notch")
+  tab.click("Make the machine by hand")
+  expect tab.is_visible("Add a notch") and drafted_drum(tab) == "............"
+}
+
+test "a notch is set, bared, put in or removed, and the tune is left alone" {
+  tab = copy_of_song_1()
+  expect tab.is_disabled("Set the notch to G") and tab.is_disabled("Remove the notch")
+  choose_notch(tab, 3)
+  click_all(tab, ["Insert a notch before it", "Set the notch to low B"])
+  expect drafted_drum(tab) == "D.bC....." and heard() == "b"
+  click_all(tab, ["Add a notch", "Set the notch to G", "Notch 1: D", "Leave the notch bare"])
+  expect drafted_drum(tab) == "..bC.....G"
+  click_all(tab, ["Notch 3: low B", "Remove the notch"])
+  expect drafted_drum(tab) == "..C.....G" and tab.is_focused("Notch 3: C")
+  expect drafted_tune(tab) == "E2 D2 C4 E2 D2 C4"
+  tab.click("Clear")
+  expect drafted_drum(tab) == "..C.....G"
+}
+
+test "the drum keeps from 1 to 32 notches" {
+  tab = open_bench("/")
+  for _ in 12..32 { tab.click("Add a notch") }
+
+  expect tab.is_disabled("Add a notch") and tab.is_disabled("Insert a notch before it")
+  for _ in 1..32 { click_all(tab, ["Notch 1: bare", "Remove the notch"]) }
+
+  choose_notch(tab, 1)
+  expect drafted_drum(tab) == "." and tab.is_disabled("Remove the notch")
+}
+
+test "another tab's change to the tune or the machine lets go of a note or a notch" {
+  (first, second) = (copy_of_song_1(), open_bench("/#2"))
+  first.click(each("Notch 3: C", "Note 3: C, 4 half beats"))
+  expect first.count(css("[role=toolbar] [aria-pressed=true]")) == 1
+  second.click(each("Add C", "Add a notch"))
+  expect first.count(css("[role=toolbar] [aria-pressed=true]")) == 0
+  expect drafted_drum(first) == drafted_drum(second)
+}
+
+test "a tab that slept through such a change alters no notch, but can add one" {
+  sleeper = copy_of_song_1()
+  choose_notch(sleeper, 3)
+  sleeper.store(:local, "carillon-machine", `"GD.C/E3"`, is_heard: false)
+  label = each("Set the notch to A", "Insert a notch before it", "Remove the notch", "Add a notch")
+  sleeper.click(label)
+  expect drafted_drum(sleeper) == if label == "Add a notch" { "GD.C." } else { "GD.C" }
+}
+
+test "the machine can be changed even if it can't be saved" {
+  tab = copy_of_song_1()
+  tab.set_storage_full(true)
+  click_all(tab, ["Add a notch", "Set the notch to G", "Notch 1: D", "Remove the notch"])
+  expect drafted_drum(tab) == ".C.....G"
 }

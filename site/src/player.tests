@@ -32,6 +32,13 @@ pub fn marked(tab: BrowserTab) -> Int? {
 // Notes are counted from 1, as the page counts them.
 pub fn choose_note(tab: BrowserTab, number: Int) { tab.click(css(".note:nth-child({number})")) }
 
+pub fn choose_notch(tab: BrowserTab, number: Int) { tab.click(css(".notch:nth-child({number})")) }
+
+// The workshop's drum, written as in "D.C.....".
+pub fn drafted_drum(tab: BrowserTab) -> Text {
+  tab.texts(css(".notch .pin")).map(mark => if mark.is_empty() { "." } else { mark }).join("")
+}
+
 pub data Ear {}
 
 pub Ear is Speaker {

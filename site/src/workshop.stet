@@ -4,7 +4,7 @@ import storage
 import widgets/toasts
 import ./bell { Bell }
 import ./draft {
-  Draft, NoteChange, TuneChange, bare_machine, changed_tune, machine_of, parse_machine,
+  Draft, MachineChange, NoteChange, TuneChange, bare_machine, changed_tune, machine_of, parse_machine,
   write_machine,
 }
 import ./links
@@ -22,7 +22,7 @@ pub const batches = 100
 
 const drafts = 6
 
-pub type Choice = note(place: Size)
+pub type Choice = note(place: Size) | notch(index: Size)
 
 live saved_tune = storage.slot("carillon-draft", "", on.outside_change: let_go())
 pub live tune = notation.parse_tune(@saved_tune.value) else []
@@ -41,9 +41,11 @@ pub var batches_done = 0
 
 pub var chosen: Choice? = none
 pub live chosen_note = if @chosen is some(:note(place)) { some(place) } else { none }
+pub live chosen_notch = if @chosen is some(:notch(index)) { some(index) } else { none }
 
 // Whatever is chosen is there to be seen.
 tested claim if @chosen_note is some(place) { @is_open and place < @tune.size }
+tested claim if @chosen_notch is some(index) { @is_open and index < @machine.drum.notches.size }
 
 pub fn open() {
   session.hush()
@@ -115,7 +117,7 @@ pub action start_from(song: Song) {
 }
 
 // Returns the newest saved draft, which may be another tab's.
-fn swap_draft(wanted: Draft) -> Draft {
+fn swap_draft(take wanted: Draft) -> Draft {
   let_go()
   written = @saved_machine.change(it => replace(edit it, write_machine(wanted.machine)))
   Draft {
@@ -138,6 +140,34 @@ fn change_tune(change: TuneChange) -> List<Note> {
     if changed_tune(earlier, change) is some(notes) { it = notation.write_tune(notes) }
     earlier
   })
+}
+
+pub fn allows(change: MachineChange) -> Bool { @machine.changed(change) is not none }
+
+// Changes the newest saved machine, and chooses the part that was changed or added.
+pub fn change_machine(change: MachineChange) {
+  shown = copy @machine
+  changed = @saved_machine.change(it => {
+    earlier = parse_machine(it) else bare_machine
+
+    // On a machine that this tab has yet to see, only adding a part is sure to do what was meant.
+    if earlier != shown and change is not :add_notch { return none }
+    later = try earlier.changed(change)
+    it = write_machine(later)
+    some(later)
+  })
+
+  later = changed else return let_go()
+  @chosen = match change {
+    :add_notch => some(:notch(later.drum.notches.size - 1))
+    :set_pin(index, _) | :put_notch_before(index) => some(:notch(index))
+    :remove_notch(_) => none
+  }
+
+  if change is :set_pin(_, some(bell)) {
+    session.hush()
+    ringing.ring(bell)
+  }
 }
 
 // Opens the puzzle when it's ready. The work is done in batches, so that the page stays alive.

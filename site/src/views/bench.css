@@ -1,3 +1,16 @@
+h3 { margin: 4px 0 -4px; padding-top: 8px; border-top: 1px solid #ffffff1c; }
+
+h3 button {
+  display: flex;
+  align-items: center;
+  gap: 6px;
+  width: 100%;
+  min-height: 36px;
+  color: var(--brass);
+  font: italic 400 22px / 1.1 var(--font-heading);
+  cursor: pointer;
+}
+
 .report {
   display: flex;
   align-items: center;

@@ -2,9 +2,29 @@
 import icons { Icon }
 import ../wording
 import ../workshop { fewest_notes }
+import ./barrel { Barrel }
+
+// Someone who only wants the drum pinned need never see the machine's controls.
+pub var is_unfolded = false
+
+fn toggle_fold() {
+  @is_unfolded = not @is_unfolded
+  if @is_unfolded {
+    Window.scroll_to("by-hand")
+  } else if workshop.chosen_note is none {
+    workshop.let_go()
+  }
+}
 
 pub view Bench() {
+  <h3 id="by-hand">
+    <button class="plain" aria-expanded={@is_unfolded} on.click={toggle_fold()}>
+      <Icon name={if @is_unfolded { icons.chevron_down } else { icons.chevron_right }}/>
+      "Make the machine by hand"
+    </button>
+  </h3>
   <ReportBar/>
+  if @is_unfolded { <Barrel/> }
 }
 
 view ReportBar() {

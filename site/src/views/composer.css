@@ -16,7 +16,6 @@ fieldset { display: grid; grid-template-columns: minmax(0, 1fr); gap: 14px; min-
   background: var(--night);
 }
 
-.caption { display: flex; flex-wrap: wrap; align-items: center; justify-content: space-between; gap: 6px 12px; }
 .lengths { display: flex; align-items: center; gap: 10px; }
 .lengths button { min-width: 34px; }
 small { color: var(--faint); }
