@@ -1,6 +1,6 @@
 // A puzzle that's being made, and the changes to it. None of them can break a limit.
 import ./bell { Bell }
-import ./drum { Drum, Lever }
+import ./drum { Drum, Lever, Turn, longest_turn }
 import ./notation { fits_keyboard, most_notches, most_notes }
 import ./puzzle { Length, Note }
 
@@ -58,18 +58,33 @@ pub type MachineChange =
   | set_pin(index: Size, pin: Bell?)
   | put_notch_before(index: Size)
   | remove_notch(index: Size)
+  | add_lever(Bell)
+  | set_turn(lever: Lever, turn: Turn)
+  | remove_lever(Lever)
 
-// Returns none if there's no such notch, or the change would break a limit.
+// Returns none if there's no such notch or lever, or the change would break a limit.
 pub fn Machine.changed(self, change: MachineChange) -> Machine? {
-  var notches = @drum.notches
+  var notches = @drum.notches, levers = @levers
   match change {
     :add_notch => notches.push(none)
     :set_pin(index, _) | :put_notch_before(index) | :remove_notch(index) if index >= notches.size => return none
     :set_pin(index, pin) => notches[index] = pin
     :put_notch_before(index) => notches.insert(index, none)
     :remove_notch(index) => _ = notches.remove(index)
+    :add_lever(bell) => levers.push(try @spare_lever(bell))
+    :set_turn(lever, turn) => levers[try @levers.find(lever)].turn = turn
+    :remove_lever(lever) => _ = levers.remove(try @levers.find(lever))
   }
 
   if notches.is_empty() { return none }
-  machine_of(Drum { notches }, @levers)
+  machine_of(Drum { notches }, levers)
+}
+
+// The bell's shortest turn that isn't taken.
+fn Machine.spare_lever(self, bell: Bell) -> Lever? {
+  for turn in 1..=longest_turn {
+    if not @levers.has(Lever { bell, turn }) { return Lever { bell, turn } }
+  }
+
+  none
 }

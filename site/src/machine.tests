@@ -1,7 +1,8 @@
 // The draft's machine, and the report on it.
 import test_tabs { BrowserTab, css, open_tab, wait }
 import ./player {
-  Ear, choose_notch, choose_note, drafted_drum, drafted_tune, heard, marked, marks, report,
+  Ear, choose_notch, choose_note, drafted_drum, drafted_levers, drafted_tune, heard, marked, marks,
+  report, status, strike, tally,
 }
 import ./speaker { Speaker }
 
@@ -124,13 +125,14 @@ test "the drum keeps from 1 to 32 notches" {
   expect drafted_drum(tab) == "." and tab.is_disabled("Remove the notch")
 }
 
-test "another tab's change to the tune or the machine lets go of a note or a notch" {
+test "another tab's change to the tune or the machine lets go of whatever was chosen" {
   (first, second) = (copy_of_song_1(), open_bench("/#2"))
-  first.click(each("Notch 3: C", "Note 3: C, 4 half beats"))
+  first.click(each("Notch 3: C", "Note 3: C, 4 half beats", "Lever E +3"))
   expect first.count(css("[role=toolbar] [aria-pressed=true]")) == 1
-  second.click(each("Add C", "Add a notch"))
+  second.click(each("Add C", "Add a notch", "Add a lever to G"))
   expect first.count(css("[role=toolbar] [aria-pressed=true]")) == 0
   expect drafted_drum(first) == drafted_drum(second)
+  expect drafted_levers(first) == drafted_levers(second)
 }
 
 test "a tab that slept through such a change alters no notch, but can add one" {
@@ -147,4 +149,73 @@ test "the machine can be changed even if it can't be saved" {
   tab.set_storage_full(true)
   click_all(tab, ["Add a notch", "Set the notch to G", "Notch 1: D", "Remove the notch"])
   expect drafted_drum(tab) == ".C.....G"
+}
+
+test "a lever is added at its bell's shortest free turn, and is changed or removed" {
+  tab = copy_of_song_1()
+  tab.click("Add a lever to D")
+  expect drafted_levers(tab) == "C1 C2 D1 D2 D4 E3 E8" and marks(tab, ".turns :disabled") == "+1 +4"
+  tab.click("Turn 9 notches")
+  expect marks(tab, ".lever[aria-pressed=true]") == "+9"
+  click_all(tab, ["Lever C +1", "Remove the lever"])
+  expect drafted_levers(tab) == "C2 D1 D4 D9 E3 E8" and tab.is_focused("Lever C +2")
+  expect drafted_drum(tab) == "D.C....." and tab.is_disabled("Remove the lever")
+}
+
+test "a tab that slept while another filled a bell's levers breaks no limit" {
+  sleeper = copy_of_song_1()
+  sleeper.click("Lever C +1")
+  sleeper.store(:local, "carillon-machine", `"D/C1C2C3"`, is_heard: false)
+  sleeper.click(each("Add a lever to C", "Turn 3 notches", "Remove the lever"))
+  expect drafted_levers(sleeper) == "C1 C2 C3"
+}
+
+test "the report follows a pin, and the game in hand keeps its strike and its own drum" {
+  tab = open_tab("/#1")
+  strike(tab, "E3")
+  click_all(tab, ["Workshop", "Start from Hot Cross Buns", "Make the machine by hand"])
+  expect drafted_drum(tab) == "D.C....." and report(tab) == "Par 2, in 3 ways."
+  click_all(tab, ["Notch 3: C", "Leave the notch bare"])
+  expect report(tab) == "Par 4, in 4 ways."
+  tab.click("Set the notch to E")
+  expect report(tab) == "No solution: 0 of 6 notes can be rung." and marked(tab) == 1
+  tab.click("Close")
+  expect tally(tab) == ["1", "2", "–"] and marks(tab, ".pin-mark") == "D C"
+  expect status(tab) == "3 of 6 notes. The next is E."
+}
+
+test "the report follows the notches and the levers" {
+  tab = copy_of_song_1()
+  click_all(tab, ["Notch 1: D", "Insert a notch before it"])
+  expect drafted_drum(tab) == ".D.C....." and report(tab) == "Par 2, in 1 way."
+  click_all(tab, ["Remove the notch", "Lever E +8", "Remove the lever"])
+  expect report(tab) == "Par 4, in 1 way."
+  for lever in ["C +1", "C +2", "D +1", "D +4"] {
+    click_all(tab, ["Lever {lever}", "Remove the lever"])
+  }
+
+  expect report(tab) == "No solution: 4 of 6 notes can be rung." and marked(tab) == 5
+}
+
+test "a tune of one bell has ever more ways, up to every limit" {
+  set_time_limit(120s)
+  tab = open_bench("/")
+  for _ in 0..6 { tab.click("Add C") }
+  for _ in 1..12 { click_all(tab, ["Notch 1: bare", "Remove the notch"]) }
+
+  click_all(tab, ["Notch 1: bare", "Set the notch to C", "Add a lever to C", "Turn 3 notches"])
+  expect report(tab) == "No solution: 4 of 6 notes can be rung."
+  click_all(tab, ["Notch 1: C", "Leave the notch bare", "Add a lever to C", "Add a lever to C"])
+  expect drafted_levers(tab) == "C1 C2 C3" and report(tab) == "Par 6, in 729 ways."
+  tab.click("Add C")
+  expect report(tab) == "Par 7, in over 999 ways."
+  for _ in 7..48 { tab.click("Add C") }
+
+  expect report(tab) == "Par 48, in over 999 ways." and tab.is_disabled("Add C")
+  choose_note(tab, 1)
+  expect tab.is_disabled("Insert a note before it") and not tab.is_visible("Add a lever to C")
+  tab.click("Lever C +1")
+  expect tab.is_disabled("Turn 2 notches") and tab.is_enabled("Turn 4 notches")
+  choose_notch(tab, 1)
+  expect tab.is_disabled("Remove the notch")
 }

@@ -39,6 +39,18 @@ pub fn drafted_drum(tab: BrowserTab) -> Text {
   tab.texts(css(".notch .pin")).map(mark => if mark.is_empty() { "." } else { mark }).join("")
 }
 
+// The workshop's levers, written as in "C1 E3".
+pub fn drafted_levers(tab: BrowserTab) -> Text {
+  var levers = List<Text>()
+  for index, bell in Bell.all {
+    for turn in tab.texts(css("#levers .column:nth-child({index + 1}) .lever")) {
+      levers.push("{bell.letter}{turn[1..]}")
+    }
+  }
+
+  levers.join(" ")
+}
+
 pub data Ear {}
 
 pub Ear is Speaker {

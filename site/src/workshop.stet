@@ -7,6 +7,7 @@ import ./draft {
   Draft, MachineChange, NoteChange, TuneChange, bare_machine, changed_tune, machine_of, parse_machine,
   write_machine,
 }
+import ./drum { Lever }
 import ./links
 import ./notation { most_notes }
 import ./pinsmith { Level, Pinsmith, rounds_for_a_draft }
@@ -22,7 +23,7 @@ pub const batches = 100
 
 const drafts = 6
 
-pub type Choice = note(place: Size) | notch(index: Size)
+pub type Choice = note(place: Size) | notch(index: Size) | lever(Lever)
 
 live saved_tune = storage.slot("carillon-draft", "", on.outside_change: let_go())
 pub live tune = notation.parse_tune(@saved_tune.value) else []
@@ -33,7 +34,7 @@ pub live title = @saved_title.value
 live saved_machine = storage.slot("carillon-machine", "", on.outside_change: let_go())
 pub live machine = parse_machine(@saved_machine.value) else bare_machine
 
-live drafted = Puzzle { tune: @tune, drum: @machine.drum, levers: @machine.levers }
+pub live drafted = Puzzle { tune: @tune, drum: @machine.drum, levers: @machine.levers }
 pub live report = if @tune.size < fewest_notes { none } else { some(report_on(@drafted)) }
 
 pub var is_open = false
@@ -42,10 +43,12 @@ pub var batches_done = 0
 pub var chosen: Choice? = none
 pub live chosen_note = if @chosen is some(:note(place)) { some(place) } else { none }
 pub live chosen_notch = if @chosen is some(:notch(index)) { some(index) } else { none }
+pub live chosen_lever = if @chosen is some(:lever(lever)) { some(lever) } else { none }
 
 // Whatever is chosen is there to be seen.
 tested claim if @chosen_note is some(place) { @is_open and place < @tune.size }
 tested claim if @chosen_notch is some(index) { @is_open and index < @machine.drum.notches.size }
+tested claim if @chosen_lever is some(lever) { @is_open and @machine.levers.has(lever) }
 
 pub fn open() {
   session.hush()
@@ -151,7 +154,7 @@ pub fn change_machine(change: MachineChange) {
     earlier = parse_machine(it) else bare_machine
 
     // On a machine that this tab has yet to see, only adding a part is sure to do what was meant.
-    if earlier != shown and change is not :add_notch { return none }
+    if earlier != shown and change is not (:add_notch | :add_lever(_)) { return none }
     later = try earlier.changed(change)
     it = write_machine(later)
     some(later)
@@ -161,7 +164,9 @@ pub fn change_machine(change: MachineChange) {
   @chosen = match change {
     :add_notch => some(:notch(later.drum.notches.size - 1))
     :set_pin(index, _) | :put_notch_before(index) => some(:notch(index))
-    :remove_notch(_) => none
+    :add_lever(_) => later.levers.last().map(lever => Choice.lever(lever))
+    :set_turn(lever, turn) => some(:lever(Lever { ..lever, turn }))
+    :remove_notch(_) | :remove_lever(_) => none
   }
 
   if change is :set_pin(_, some(bell)) {

@@ -3,6 +3,7 @@ import icons { Icon }
 import ../wording
 import ../workshop { fewest_notes }
 import ./barrel { Barrel }
+import ./levers { Levers }
 
 // Someone who only wants the drum pinned need never see the machine's controls.
 pub var is_unfolded = false
@@ -24,7 +25,10 @@ pub view Bench() {
     </button>
   </h3>
   <ReportBar/>
-  if @is_unfolded { <Barrel/> }
+  if @is_unfolded {
+    <Barrel/>
+    <Levers/>
+  }
 }
 
 view ReportBar() {
