@@ -34,7 +34,7 @@ claim never uses Speaker except [ringing.ring, ringing.sound, Speaker.silence]
 claim never uses Speaker.silence except [ringing.obey_mute]
 
 // Only the workshop adds to the player's puzzles, and only their list removes one.
-claim never uses shelf.add except [workshop.pin_drum]
+claim never uses shelf.add except [workshop.pin_drum, workshop.keep_machine]
 claim never uses shelf.remove except [contents.Shelf]
 
 var shows_songbook = false

@@ -1,28 +1,12 @@
 // The draft's machine, and the report on it.
-import test_tabs { BrowserTab, css, open_tab, wait }
+import test_tabs { css, open_tab, wait }
 import ./player {
-  Ear, choose_notch, choose_note, drafted_drum, drafted_levers, drafted_tune, heard, marked, marks,
-  report, status, strike, tally,
+  Ear, choose_notch, choose_note, click_all, copy_of_song_1, drafted_drum, drafted_levers,
+  drafted_tune, heard, marked, marks, open_bench, report, status, strike, tally,
 }
 import ./speaker { Speaker }
 
 with test_tabs, Speaker = Ear {}
-
-fn click_all(tab: BrowserTab, labels: [Str]) {
-  for label in labels { tab.click(label) }
-}
-
-fn open_bench(address: Str) -> BrowserTab {
-  tab = open_tab(address)
-  click_all(tab, ["Workshop", "Make the machine by hand"])
-  tab
-}
-
-fn copy_of_song_1() -> BrowserTab {
-  tab = open_bench("/#1")
-  tab.click("Start from Hot Cross Buns")
-  tab
-}
 
 test "the report begins at six notes, and follows the tune" {
   tab = copy_of_song_1()
@@ -179,6 +163,7 @@ test "the report follows a pin, and the game in hand keeps its strike and its ow
   expect report(tab) == "Par 4, in 4 ways."
   tab.click("Set the notch to E")
   expect report(tab) == "No solution: 0 of 6 notes can be rung." and marked(tab) == 1
+  expect tab.is_disabled("Keep this machine")
   tab.click("Close")
   expect tally(tab) == ["1", "2", "–"] and marks(tab, ".pin-mark") == "D C"
   expect status(tab) == "3 of 6 notes. The next is E."

@@ -1,5 +1,5 @@
 // What the page tests share: the things that a player does, and the things that they read.
-import test_tabs { BrowserTab, css, wait }
+import test_tabs { BrowserTab, css, open_tab, wait }
 import ./samples { strikes_of }
 import ./bell { Bell }
 import ./speaker { Speaker }
@@ -15,6 +15,22 @@ pub fn status(tab: BrowserTab) -> Text { tab.texts(css(".controls [role=status]"
 pub fn tally(tab: BrowserTab) -> List<Text> { tab.texts(css(".tally dd")) }
 
 pub fn marks(tab: BrowserTab, selector: Str) -> Text { tab.texts(css(selector)).join(" ") }
+
+pub fn click_all(tab: BrowserTab, labels: [Str]) {
+  for label in labels { tab.click(label) }
+}
+
+pub fn open_bench(address: Str) -> BrowserTab {
+  tab = open_tab(address)
+  click_all(tab, ["Workshop", "Make the machine by hand"])
+  tab
+}
+
+pub fn copy_of_song_1() -> BrowserTab {
+  tab = open_bench("/#1")
+  tab.click("Start from Hot Cross Buns")
+  tab
+}
 
 // The workshop's tune, written as in "E2 D2 C4".
 pub fn drafted_tune(tab: BrowserTab) -> Text {

@@ -1,4 +1,4 @@
-// The puzzles that were pinned in this browser, which keeps them.
+// The puzzles that were made in this browser, which keeps them.
 import json { Json }
 import storage
 import widgets/toasts
@@ -39,7 +39,7 @@ fn first_of_each_puzzle(all_pinned: [Pinned]) -> List<Pinned> {
 }
 
 pub fn add(puzzle: Puzzle, title: Str) {
-  par = best_solution(puzzle)?.size else panic("the pinsmith's puzzles can be solved")
+  par = best_solution(puzzle)?.size else panic("only a puzzle that can be solved is kept")
 
   // The clock may have been set back.
   order = max(Clock.now().ms(), (@newest_first.first()?.label.order else 0) + 1)

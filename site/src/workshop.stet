@@ -36,6 +36,7 @@ pub live machine = parse_machine(@saved_machine.value) else bare_machine
 
 pub live drafted = Puzzle { tune: @tune, drum: @machine.drum, levers: @machine.levers }
 pub live report = if @tune.size < fewest_notes { none } else { some(report_on(@drafted)) }
+pub live can_keep = @report is some(:solvable(_, _))
 
 pub var is_open = false
 pub var batches_done = 0
@@ -190,7 +191,15 @@ pub action pin_drum(level: Level) {
     smith.tinker(drafts * rounds_for_a_draft / batches)
   }
 
-  shelf.add(smith.best_puzzle(), name)
+  list_and_open(smith.best_puzzle(), name)
+}
+
+pub fn keep_machine() {
+  if @can_keep { list_and_open(@drafted, @title) }
+}
+
+fn list_and_open(puzzle: Puzzle, name: Str) {
+  shelf.add(puzzle, name)
   leave()
-  router.push(links.address_of(smith.best_puzzle(), name))
+  router.push(links.address_of(puzzle, name))
 }

@@ -32,6 +32,7 @@ h3 button {
 @media (max-width: 760px) {
   .report { gap: 8px; padding: 4px 6px 4px 10px; }
   .lamp { display: none; }
+  .report button { padding-inline: 10px; font-size: 14px; }
   .finding small { font-size: 10px; line-height: 12px; }
   /* There's always room for two lines, so that a longer report doesn't move the pins. */
   .finding { align-content: center; min-height: 46px; }

@@ -32,10 +32,8 @@ pub view Bench() {
 }
 
 view ReportBar() {
-  is_solvable = workshop.report is some(:solvable(_, _))
-
-  <div class="report" class.solvable={is_solvable}>
-    <span class="lamp"><Icon name={if is_solvable { icons.bell_ring } else { icons.cog }}/></span>
+  <div class="report" class.solvable={workshop.can_keep}>
+    <span class="lamp"><Icon name={if workshop.can_keep { icons.bell_ring } else { icons.cog }}/></span>
     <div class="finding">
       <small>"Your own machine"</small>
       <p role="status">
@@ -43,5 +41,8 @@ view ReportBar() {
       </p>
       if workshop.report is none { <p>"It's tried once the tune has {fewest_notes} notes."</p> }
     </div>
+    <button class.primary={@is_unfolded} disabled={not workshop.can_keep} on.click={workshop.keep_machine()}>
+      "Keep this machine"
+    </button>
   </div>
 }

@@ -133,6 +133,8 @@ view Order() {
         placeholder={usual_title}
         value={workshop.title}
         on.input={workshop.set_title(value)}
+        // Whoever is making a machine by hand doesn't mean to have another pinned.
+        on.keydown.enter={if bench.is_unfolded { event.prevent_default() }}
       />
     </label>
     <label>
