@@ -65,8 +65,10 @@ dialog {
 /* The parts of the workshop. A caption says what's chosen in one, beside the tools that change it. */
 .part { display: grid; grid-template-columns: minmax(0, 1fr); gap: 8px; }
 .part header { display: flex; align-items: center; justify-content: space-between; gap: 8px; }
+.part hgroup { display: flex; flex-wrap: wrap; align-items: baseline; gap: 0 12px; }
 .part h4 { margin: 0; font: 400 19px / 1.2 var(--font-heading); }
 .part hgroup p, .caption small { margin: 0; color: var(--faint); font-size: 13px; }
+.caption small { flex: 1 1 19rem; }
 .caption { display: flex; flex-wrap: wrap; align-items: center; justify-content: space-between; gap: 6px 12px; }
 .tools { display: flex; flex-wrap: wrap; gap: 6px; }
 

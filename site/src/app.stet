@@ -14,6 +14,7 @@ import ./views/composer { Composer }
 import ./views/contents { Contents }
 import ./views/controls
 import ./views/help { Help }
+import ./views/mute { MuteButton }
 import ./views/play { Play }
 import ./views/town { Town }
 import ./workshop
@@ -65,14 +66,7 @@ view Masthead() {
     <Opener label="How to play" on.open={@shows_help = true}>
       <Icon name={icons.circle_help}/>
     </Opener>
-    <button
-      class="ghost icon"
-      aria-label="Mute"
-      aria-pressed={ringing.is_muted}
-      on.click={ringing.toggle_mute()}
-    >
-      <Icon name={if ringing.is_muted { icons.volume_x } else { icons.volume_2 }}/>
-    </button>
+    <MuteButton/>
   </header>
 }
 

@@ -67,7 +67,8 @@ pub fn Machine.changed(self, change: MachineChange) -> Machine? {
   var notches = @drum.notches, levers = @levers
   match change {
     :add_notch => notches.push(none)
-    :set_pin(index, _) | :put_notch_before(index) | :remove_notch(index) if index >= notches.size => return none
+    :set_pin(index, _) | :put_notch_before(index) | :remove_notch(index) if index >= notches.size =>
+      return none
     :set_pin(index, pin) => notches[index] = pin
     :put_notch_before(index) => notches.insert(index, none)
     :remove_notch(index) => _ = notches.remove(index)

@@ -108,7 +108,7 @@ test "the notes are one Tab stop, which the arrows move through" {
   for key in ["tab", "end", "left", "up", "right", "enter"] { tab.press(key) }
 
   expect chosen(tab) == "E"
-  for key in ["tab", "tab", "enter"] { tab.press(key) }
+  for key in ["shift+tab", "shift+tab", "enter"] { tab.press(key) }
 
   expect drafted_tune(tab) == "C2 D2 F2" and tab.is_focused("Note 3: F, 2 half beats")
 }

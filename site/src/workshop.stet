@@ -4,8 +4,8 @@ import storage
 import widgets/toasts
 import ./bell { Bell }
 import ./draft {
-  Draft, MachineChange, NoteChange, TuneChange, bare_machine, changed_tune, machine_of, parse_machine,
-  write_machine,
+  Draft, MachineChange, NoteChange, TuneChange, bare_machine, changed_tune, machine_of,
+  parse_machine, write_machine,
 }
 import ./drum { Lever }
 import ./links

@@ -37,7 +37,10 @@ view NotchButton(index: Size, pin: Bell?) {
     tabindex={if index == (workshop.chosen_notch else 0) { 0 } else { -1 }}
     aria-label="Notch {index + 1}: {pin?.spoken else "bare"}"
     aria-pressed={workshop.chosen_notch == index}
-    on.click={workshop.choose(:notch(index))}
+    on.click={
+      workshop.choose(:notch(index))
+      Window.scroll_into_view("pins")
+    }
   >
     <Pin pin={pin}/>
     <small>{index + 1}</small>
@@ -53,8 +56,10 @@ view Pin(pin: Bell?) {
 }
 
 view Pins() {
-  <div class="pins" role="group" aria-label="The chosen notch's pin">
-    for bell in Bell.all { <PinButton pin={bell} label="Set the notch to {bell.spoken}"/> }
+  <div id="pins" class="pins" role="group" aria-label="The chosen notch's pin">
+    for bell in Bell.all {
+      <PinButton pin={bell} label="Set the notch to {bell.spoken}"/>
+    }
     <PinButton pin={none} label="Leave the notch bare"/>
   </div>
 }
@@ -64,9 +69,13 @@ view PinButton(pin: Bell?, label: Str) {
     class="plain"
     title={label}
     aria-label={label}
-    aria-pressed={workshop.chosen_notch is some(index) and workshop.machine.drum.notches[index] == pin}
+    aria-pressed={
+      workshop.chosen_notch is some(index) and workshop.machine.drum.notches[index] == pin
+    }
     disabled={workshop.chosen_notch is none}
-    on.click={if workshop.chosen_notch is some(index) { workshop.change_machine(:set_pin(index, pin)) }}
+    on.click={
+      if workshop.chosen_notch is some(index) { workshop.change_machine(:set_pin(index, pin)) }
+    }
   >
     <Pin pin={pin}/>
   </button>
@@ -83,7 +92,11 @@ view NotchTools() {
 
   <div class="caption">
     <small>
-      if chosen is some(index) { "Notch {index + 1}: pick its pin above." } else { "Choose a notch to change it." }
+      if chosen is some(index) {
+        "Notch {index + 1}: pick its pin above."
+      } else {
+        "Choose a notch to change it."
+      }
     </small>
     <div class="tools">
       <button

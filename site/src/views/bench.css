@@ -1,4 +1,4 @@
-h3 { margin: 4px 0 -4px; padding-top: 8px; border-top: 1px solid #ffffff1c; }
+h3 { scroll-margin-top: -76px; margin: 4px 0 -4px; padding-top: 8px; border-top: 1px solid #ffffff1c; }
 
 h3 button {
   display: flex;
@@ -11,7 +11,11 @@ h3 button {
   cursor: pointer;
 }
 
+/* It waits at the foot of the workshop, and stays at its top once it has been scrolled to. */
 .report {
+  position: sticky;
+  inset-block: 0 6px;
+  z-index: 2;
   display: flex;
   align-items: center;
   gap: 12px;
@@ -19,8 +23,10 @@ h3 button {
   border: 1px solid #ffffff2a;
   border-radius: 14px;
   background: var(--night);
+  box-shadow: 0 0 0 6px #191c3a, 0 0 8px 10px #191c3a;
 }
 
+.report.idle { position: static; }
 .report.solvable { border-color: var(--brass); background: #33270f; }
 .finding { flex: 1; min-width: 0; }
 .finding small { display: block; color: var(--faint); font-size: 11px; line-height: 14px; letter-spacing: 0.1em; text-transform: uppercase; }
@@ -32,7 +38,7 @@ h3 button {
 @media (max-width: 760px) {
   .report { gap: 8px; padding: 4px 6px 4px 10px; }
   .lamp { display: none; }
-  .report button { padding-inline: 10px; font-size: 14px; }
+  .report button { padding-inline: 10px; }
   .finding small { font-size: 10px; line-height: 12px; }
   /* There's always room for two lines, so that a longer report doesn't move the pins. */
   .finding { align-content: center; min-height: 46px; }

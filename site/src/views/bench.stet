@@ -32,8 +32,10 @@ pub view Bench() {
 }
 
 view ReportBar() {
-  <div class="report" class.solvable={workshop.can_keep}>
-    <span class="lamp"><Icon name={if workshop.can_keep { icons.bell_ring } else { icons.cog }}/></span>
+  <div class="report" class.solvable={workshop.can_keep} class.idle={workshop.report is none and not @is_unfolded}>
+    <span class="lamp">
+      <Icon name={if workshop.can_keep { icons.bell_ring } else { icons.cog }}/>
+    </span>
     <div class="finding">
       <small>"Your own machine"</small>
       <p role="status">
@@ -41,7 +43,11 @@ view ReportBar() {
       </p>
       if workshop.report is none { <p>"It's tried once the tune has {fewest_notes} notes."</p> }
     </div>
-    <button class.primary={@is_unfolded} disabled={not workshop.can_keep} on.click={workshop.keep_machine()}>
+    <button
+      class.primary={@is_unfolded}
+      disabled={not workshop.can_keep}
+      on.click={workshop.keep_machine()}
+    >
       "Keep this machine"
     </button>
   </div>

@@ -10,6 +10,7 @@ import ../wording
 import ../workshop { fewest_notes }
 import ./belfry { HangingBell }
 import ./bench { Bench }
+import ./mute { MuteButton }
 import ./panel { Panel }
 import ./stave { NoteTools, Stave }
 
@@ -19,33 +20,35 @@ var new_length: Length = 2
 var level = Level.tricky
 
 pub view Composer() {
-  <Panel title="Workshop" on.close={workshop.close()}>
-    <fieldset disabled={workshop.pin_drum.running} aria-label="Your draft">
-      <div class="opening">
-        <p>"Tap out a tune on the bells, and choose any note to change it."</p>
-        <button on.click={workshop.start_from(session.song)}>
-          <Icon name={icons.copy_plus}/><span>"Start from {session.song.title}"</span>
-        </button>
-      </div>
-      <Bells/>
-      <Tools/>
-      <Draft/>
-      <Order/>
-      if workshop.pin_drum.running {
-        <progress
-          aria-label="Pinning the drum"
-          max={workshop.batches}
-          value={workshop.batches_done}
-        ></progress>
-      }
-      <Bench/>
-    </fieldset>
+  <Panel title="Workshop" class="workshop" on.close={workshop.close()}>
+    view tools() { <MuteButton/> }
+    <div class="scroller">
+      <fieldset disabled={workshop.pin_drum.running} aria-label="Your draft">
+        <div class="opening">
+          <p>"Tap out a tune on the bells, and choose any note to change it. Then have the pinsmith pin a drum for it, or make the machine by hand."</p>
+          <button on.click={workshop.start_from(session.song)}>
+            <Icon name={icons.copy_plus}/><span>"Start from {session.song.title}"</span>
+          </button>
+        </div>
+        <Bells/>
+        <Tools/>
+        <Draft/>
+        <Order/>
+        if workshop.pin_drum.running {
+          <progress
+            aria-label="Pinning the drum"
+            max={workshop.batches}
+            value={workshop.batches_done}
+          ></progress>
+        }
+        <Bench/>
+      </fieldset>
+    </div>
   </Panel>
 }
 
 view Draft() {
   <div class="draft">
-    if not workshop.tune.is_empty() { <Stave/> }
     <div class="caption">
       <small role="status">
         if workshop.chosen_note is some(place) {
@@ -54,8 +57,9 @@ view Draft() {
           {count_notes(workshop.tune.size)}
         }
       </small>
-      if not workshop.tune.is_empty() { <NoteTools new_length={@new_length}/> }
+      <NoteTools new_length={@new_length}/>
     </div>
+    if not workshop.tune.is_empty() { <Stave/> }
   </div>
 }
 
@@ -74,9 +78,17 @@ view Bells() {
     for bell in Bell.all {
       <button
         class="plain"
-        aria-label={if is_changing { "Change the note to {bell.spoken}" } else { "Add {bell.spoken}" }}
+        aria-label={
+          if is_changing { "Change the note to {bell.spoken}" } else { "Add {bell.spoken}" }
+        }
         disabled={workshop.tune.size == most_notes and not is_changing}
-        on.click={if is_changing { workshop.change_note(:set_bell(bell)) } else { workshop.add_note(bell, @new_length) }}
+        on.click={
+          if is_changing {
+            workshop.change_note(:set_bell(bell))
+          } else {
+            workshop.add_note(bell, @new_length)
+          }
+        }
       >
         <HangingBell bell={bell}/>
       </button>
@@ -92,13 +104,21 @@ view Lengths() {
     <div
       class="segmented"
       role="group"
-      aria-label={if chosen is none { "Length of the next note" } else { "Length of the chosen note" }}
+      aria-label={
+        if chosen is none { "Length of the next note" } else { "Length of the chosen note" }
+      }
     >
       for length in lengths {
         <button
           aria-label={wording.length_name(length)}
           aria-pressed={length == (chosen?.length else @new_length)}
-          on.click={if chosen is none { @new_length = length } else { workshop.change_note(:set_length(length)) }}
+          on.click={
+            if chosen is none {
+              @new_length = length
+            } else {
+              workshop.change_note(:set_length(length))
+            }
+          }
         >
           {length}
         </button>
@@ -119,7 +139,12 @@ view Tools() {
         <Icon name={icons.square}/>"Stop it"
       }
     </button>
-    <button disabled={is_empty or workshop.chosen_note is not none} on.click={workshop.remove_note()}>"Remove a note"</button>
+    <button
+      disabled={is_empty or workshop.chosen_note is not none}
+      on.click={workshop.remove_note()}
+    >
+      "Remove a note"
+    </button>
     <button disabled={is_empty} on.click={workshop.replace_tune([])}>"Clear"</button>
   </div>
 }

@@ -62,5 +62,7 @@
 .turns [aria-pressed="true"] { background: var(--oak); color: var(--ink); }
 
 @media (max-width: 600px) {
+  /* This lets the last controls be scrolled clear of a notice. */
+  section { padding-bottom: 44px; }
   .frame { grid-template-columns: repeat(6, minmax(0, 1fr)); }
 }

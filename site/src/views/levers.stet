@@ -25,6 +25,15 @@ fn places_of(bell: Bell) -> List<Lever?> {
   List.filled_by(min(levers.size + 1, most_levers_for_a_bell), row => levers.get(row))
 }
 
+fn press(bell: Bell, place: Lever?) {
+  match place {
+    some(lever) => workshop.choose(:lever(lever))
+    none => workshop.change_machine(:add_lever(bell))
+  }
+
+  Window.scroll_into_view("turns")
+}
+
 view Column(bell: Bell) {
   <div class="column" style.--bell={bell.color}>
     <span class="cap" aria-hidden="true">{bell.mark}</span>
@@ -37,9 +46,15 @@ view Column(bell: Bell) {
         class="plain"
         class.lever={place is not none}
         tabindex={if is_chosen or (is_first and workshop.chosen_lever is none) { 0 } else { -1 }}
-        aria-label={if place is some(lever) { "Lever {bell.spoken} +{lever.turn}" } else { "Add a lever to {bell.spoken}" }}
+        aria-label={
+          if place is some(lever) {
+            "Lever {bell.spoken} +{lever.turn}"
+          } else {
+            "Add a lever to {bell.spoken}"
+          }
+        }
         aria-pressed={if place is not none { is_chosen }}
-        on.click={if place is some(lever) { workshop.choose(:lever(lever)) } else { workshop.change_machine(:add_lever(bell)) }}
+        on.click={press(bell, place)}
       >
         if place is some(lever) { "+{lever.turn}" } else { <Icon name={icons.plus}/> }
       </button>
@@ -50,7 +65,7 @@ view Column(bell: Bell) {
 view Turns() {
   chosen = workshop.chosen_lever
 
-  <div class="turns" role="group" aria-label="The chosen lever's turn">
+  <div id="turns" class="turns" role="group" aria-label="The chosen lever's turn">
     for turn in 1..=longest_turn {
       <button
         aria-label="Turn {turn.with_noun("notch", "notches")}"
@@ -81,7 +96,11 @@ view LeverTools() {
       }
     </small>
     <div class="tools">
-      <button aria-label="Remove the lever" disabled={workshop.chosen_lever is none} on.click={await remove()}>
+      <button
+        aria-label="Remove the lever"
+        disabled={workshop.chosen_lever is none}
+        on.click={await remove()}
+      >
         <Icon name={icons.trash_2}/>"Remove"
       </button>
     </div>

@@ -1,13 +1,14 @@
 import icons { Icon }
 import widgets/dialog
 
-// A dialog with a title, and a button that closes it.
-pub view Panel(title: Str, children: view(), on.close) {
-  <dialog.Dialog aria-label={title} on.close={on.close()}>
+// A dialog with a title, and a button that closes it. `tools` go beside that button.
+pub view Panel(title: Str, tools: view(), children: view(), on.close, ...dialog) {
+  <dialog.Dialog aria-label={title} on.close={on.close()} ...>
     <div class="panel">
       <header>
         <h2>{title}</h2>
-        <button class="ghost icon" aria-label="Close" on.click={on.close()}>
+        tools()
+        <button class="ghost icon" aria-label="Close" autofocus on.click={on.close()}>
           <Icon name={icons.x}/>
         </button>
       </header>

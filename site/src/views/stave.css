@@ -12,13 +12,14 @@
   height: calc(var(--bead) + var(--rise) + var(--foot) + 4px);
   min-width: 0;
   padding: 0;
-  border-radius: 8px;
+  border-radius: 0;
   /* The lines of a stave. */
   background: repeating-linear-gradient(#ffffff14 0 1px, transparent 1px 24.6%) top / 100% calc(100% - var(--foot)) no-repeat;
   cursor: pointer;
   touch-action: manipulation;
 }
 
+.note:is(:hover, :focus-visible, [aria-pressed="true"], .marked) { border-radius: 8px; }
 .note:hover { background-color: #ffffff12; }
 .note:focus-visible { z-index: 1; outline: 2px solid #fff; outline-offset: 0; }
 .note[aria-pressed="true"] { background-color: #f0c67426; box-shadow: inset 0 0 0 1px var(--brass); }
@@ -69,5 +70,5 @@
 }
 
 @media (max-width: 760px) {
-  .stave { --rise: 8px; grid-template-columns: repeat(auto-fill, minmax(29px, 1fr)); row-gap: 0; }
+  .stave { --rise: 6px; --foot: 18px; grid-template-columns: repeat(auto-fill, minmax(29px, 1fr)); row-gap: 0; }
 }
