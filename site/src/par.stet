@@ -4,7 +4,7 @@ import ./drum { Lever, bells_of, music }
 import ./puzzle { Puzzle, is_solution }
 
 // The strikes that finish the tune, or none if there's no way to.
-type Finish = List<Lever>?
+pub type Finish = List<Lever>?
 
 // Returns a solution that has the fewest strikes, so its size is par.
 pub fn best_solution(puzzle: Puzzle) -> List<Lever>? {
@@ -126,7 +126,7 @@ pub spec fn can_finish(puzzle: Puzzle, opening: [Lever], rest: [Lever]) -> Bool 
   is_playable(puzzle, rest) and is_solution(puzzle, opening + rest)
 }
 
-spec fn finishes(puzzle: Puzzle, place: Int, position: Int, strikes: [Lever]) -> Bool {
+pub spec fn finishes(puzzle: Puzzle, place: Int, position: Int, strikes: [Lever]) -> Bool {
   0 <= place <= puzzle.tune.size
     and position >= 0
     and is_playable(puzzle, strikes)
@@ -142,7 +142,7 @@ spec fn is_shortest(puzzle: Puzzle, place: Int, position: Int, finish: Finish) -
     }
 }
 
-spec fn are_shortest_from(puzzle: Puzzle, first: Int, rows: [List<Finish>]) -> Bool {
+pub spec fn are_shortest_from(puzzle: Puzzle, first: Int, rows: [List<Finish>]) -> Bool {
   first >= 0 and rows.size == puzzle.tune.size + 1 and every place in first..rows.size {
     rows[place].size == puzzle.drum.notches.size and every position in 0..rows[place].size {
       is_shortest(puzzle, place, position, rows[place][position])

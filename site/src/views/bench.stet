@@ -32,7 +32,11 @@ pub view Bench() {
 }
 
 view ReportBar() {
-  <div class="report" class.solvable={workshop.can_keep} class.idle={workshop.report is none and not @is_unfolded}>
+  <div
+    class="report"
+    class.solvable={workshop.can_keep}
+    class.idle={workshop.report is none and not @is_unfolded}
+  >
     <span class="lamp">
       <Icon name={if workshop.can_keep { icons.bell_ring } else { icons.cog }}/>
     </span>

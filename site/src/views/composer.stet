@@ -25,7 +25,9 @@ pub view Composer() {
     <div class="scroller">
       <fieldset disabled={workshop.pin_drum.running} aria-label="Your draft">
         <div class="opening">
-          <p>"Tap out a tune on the bells, and choose any note to change it. Then have the pinsmith pin a drum for it, or make the machine by hand."</p>
+          <p>
+            "Tap out a tune on the bells, and choose any note to change it. Then have the pinsmith pin a drum for it, or make the machine by hand."
+          </p>
           <button on.click={workshop.start_from(session.song)}>
             <Icon name={icons.copy_plus}/><span>"Start from {session.song.title}"</span>
           </button>
