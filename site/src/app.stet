@@ -4,6 +4,7 @@ import site
 import widgets/toasts
 import ./game { Game }
 import ./navigation
+import ./progress
 import ./ringing
 import ./score
 import ./session
@@ -14,6 +15,7 @@ import ./views/composer { Composer }
 import ./views/contents { Contents }
 import ./views/controls
 import ./views/help { Help }
+import ./views/keyboard
 import ./views/mute { MuteButton }
 import ./views/play { Play }
 import ./views/town { Town }
@@ -29,6 +31,10 @@ claim never uses Game.take_back except [session.undo]
 claim never uses session.undo except [keys.press, controls.Controls]
 claim never uses session.start_over except [keys.press, controls.Controls, session.open]
 claim never uses session.open except [navigation.follow_address]
+
+// Only the keys and the levers strike, and only a strike records a best.
+claim never uses session.strike except [keys.press, keyboard.Baton]
+claim never uses progress.record except [session.strike]
 
 // Only the two functions that obey Mute start a sound, and only Mute cuts one off.
 claim never uses Speaker except [ringing.ring, ringing.sound, Speaker.silence]

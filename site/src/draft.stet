@@ -7,6 +7,16 @@ import ./puzzle { Length, Note }
 pub data Draft { tune: List<Note>, title: Text, machine: Machine }
 
 pub type Machine { pub readonly drum: Drum, pub readonly levers: List<Lever> }
+  claim is_within_limits(@drum.notches, @levers)
+
+// The numbers are README.md's, so that a slip in a constant can't change the claims too.
+spec fn is_within_limits(notches: [Bell?], levers: [Lever]) -> Bool {
+  1 <= notches.size <= 32
+    and every bell: Bell { levers.count(lever => lever.bell == bell) <= 3 }
+    and every later in 0..levers.size {
+      every earlier in 0..later { levers[earlier] != levers[later] }
+    }
+}
 
 pub const bare_machine = Machine { drum: Drum { notches: List.filled(12, none) }, levers: [] }
 
@@ -16,6 +26,9 @@ pub fn Draft.is_blank(self) -> Bool {
 
 // Returns none if that would break a limit.
 pub fn machine_of(drum: Drum, levers: [Lever]) -> Machine? {
+  claim (result is not none) == is_within_limits(drum.notches, levers)
+  claim if result is some(machine) { machine.drum == drum and machine.levers == levers }
+
   if drum.notches.size > most_notches or not fits_keyboard(levers) { return none }
   Machine { drum, levers }
 }
@@ -37,6 +50,13 @@ pub type NoteChange = set_bell(Bell) | set_length(Length) | put_before(Length) |
 
 // Returns none if there's no such note, or no room for another.
 pub fn changed_tune(tune: [Note], change: TuneChange) -> List<Note>? {
+  claim if result is some(after) { after.size <= 48 }
+
+  // A change to one note leaves all those before it and after it as they were.
+  claim if change is :at(place, _) and result is some(after) {
+    place < tune.size and tune[..place].is_prefix_of(after) and after.ends_with(tune[place + 1..])
+  }
+
   var notes: List<Note> = tune
   match change {
     :add(note) => notes.push(note)
@@ -64,6 +84,20 @@ pub type MachineChange =
 
 // Returns none if there's no such notch or lever, or the change would break a limit.
 pub fn Machine.changed(self, change: MachineChange) -> Machine? {
+  // No change reaches beyond its own notch or lever.
+  claim if result is some(after) {
+    match change {
+      :add_notch => after.levers == @levers and after.drum.notches == @drum.notches + [none]
+      :set_pin(index, _) | :put_notch_before(index) | :remove_notch(index) => after.levers
+          == @levers
+        and @drum.notches[..index].is_prefix_of(after.drum.notches)
+        and after.drum.notches.ends_with(@drum.notches[index + 1..])
+      :add_lever(_) => after.drum == @drum and @levers.is_prefix_of(after.levers)
+      :set_turn(lever, _) | :remove_lever(lever) => after.drum == @drum
+        and every other in @levers { other == lever or after.levers.has(other) }
+    }
+  }
+
   var notches = @drum.notches, levers = @levers
   match change {
     :add_notch => notches.push(none)

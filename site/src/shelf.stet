@@ -38,8 +38,9 @@ fn first_of_each_puzzle(all_pinned: [Pinned]) -> List<Pinned> {
   firsts.values()
 }
 
-pub fn add(puzzle: Puzzle, title: Str) {
-  par = best_solution(puzzle)?.size else panic("only a puzzle that can be solved is kept")
+pub fn add(puzzle: Puzzle, title: Str, par: Int) {
+  // Every caller has to prove this, so a listed puzzle can be solved, and at the par on its card.
+  proved require best_solution(puzzle)?.size == par
 
   // The clock may have been set back.
   order = max(Clock.now().ms(), (@newest_first.first()?.label.order else 0) + 1)

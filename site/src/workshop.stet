@@ -10,6 +10,7 @@ import ./draft {
 import ./drum { Lever }
 import ./links
 import ./notation { most_notes }
+import ./par { best_solution }
 import ./pinsmith { Level, Pinsmith, rounds_for_a_draft }
 import ./puzzle { Length, Note, Puzzle }
 import ./report { report_on }
@@ -191,15 +192,19 @@ pub action pin_drum(level: Level) {
     smith.tinker(drafts * rounds_for_a_draft / batches)
   }
 
-  list_and_open(smith.best_puzzle(), name)
+  puzzle = smith.best_puzzle()
+  par = best_solution(puzzle)?.size else panic("the pinsmith's puzzles can be solved")
+  list_and_open(puzzle, name, par)
 }
 
 pub fn keep_machine() {
-  if @can_keep { list_and_open(@drafted, @title) }
+  if @report is some(:solvable(par, _)) { list_and_open(@drafted, @title, par) }
 }
 
-fn list_and_open(puzzle: Puzzle, name: Str) {
-  shelf.add(puzzle, name)
+fn list_and_open(puzzle: Puzzle, name: Str, par: Int) {
+  proved require best_solution(puzzle)?.size == par
+
+  shelf.add(puzzle, name, par)
   leave()
   router.push(links.address_of(puzzle, name))
 }
