@@ -2,24 +2,25 @@
   --bead: 26px;
   --rise: 22px;
   --foot: 20px;
+  --lines: calc(var(--bead) + var(--rise) + 4px);
+  --row: calc(var(--lines) + var(--foot));
   display: grid;
   grid-template-columns: repeat(auto-fill, minmax(31px, 1fr));
-  row-gap: 4px;
+  /* The lines of a stave, which the first layer hides behind each row's lengths. */
+  background: linear-gradient(#0000 var(--lines), var(--night) 0), repeating-linear-gradient(#ffffff14 0 1px, #0000 1px calc(var(--lines) / 4.1));
+  background-size: 100% var(--row);
 }
 
 .note {
   position: relative;
-  height: calc(var(--bead) + var(--rise) + var(--foot) + 4px);
+  height: var(--row);
   min-width: 0;
   padding: 0;
-  border-radius: 0;
-  /* The lines of a stave. */
-  background: repeating-linear-gradient(#ffffff14 0 1px, transparent 1px 24.6%) top / 100% calc(100% - var(--foot)) no-repeat;
+  border-radius: 8px;
   cursor: pointer;
   touch-action: manipulation;
 }
 
-.note:is(:hover, :focus-visible, [aria-pressed="true"], .marked) { border-radius: 8px; }
 .note:hover { background-color: #ffffff12; }
 .note:focus-visible { z-index: 1; outline: 2px solid #fff; outline-offset: 0; }
 .note[aria-pressed="true"] { background-color: #f0c67426; box-shadow: inset 0 0 0 1px var(--brass); }
@@ -70,5 +71,5 @@
 }
 
 @media (max-width: 760px) {
-  .stave { --rise: 6px; --foot: 18px; grid-template-columns: repeat(auto-fill, minmax(29px, 1fr)); row-gap: 0; }
+  .stave { --rise: 6px; --foot: 18px; grid-template-columns: repeat(auto-fill, minmax(29px, 1fr)); }
 }
