@@ -150,3 +150,13 @@ test "Mute can be pressed inside the workshop" {
   click_all(tab, [mute, "Set the notch to F"])
   expect heard() == "CF"
 }
+
+test "the report doesn't hide the pinsmith's progress on a small phone" {
+  set_time_limit(120s)
+  tab = open_tab("/#1")
+  tab.resize(360, 640)
+  click_all(tab, ["Workshop", "Start from Hot Cross Buns", "Pin the drum"])
+  progress = tab.bounding_box(css("progress"))
+  expect is_inside(progress, tab.bounding_box(css(".scroller")))
+  expect not progress.overlaps(tab.bounding_box(css(".report")))
+}

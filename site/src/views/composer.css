@@ -7,7 +7,7 @@
 .scroller { overflow: hidden auto; overscroll-behavior: contain; padding-inline: var(--edge); scroll-padding-block: 76px; scrollbar-width: thin; scrollbar-color: var(--wire) transparent; }
 
 p { margin: 0; color: var(--faint); }
-progress { width: 100%; }
+progress { position: sticky; bottom: 72px; z-index: 3; width: 100%; }
 fieldset { display: grid; grid-template-columns: minmax(0, 1fr); gap: 14px; min-width: 0; margin: 0; padding: 4px 0 14px; border: 0; }
 
 .opening { display: flex; flex-wrap: wrap; align-items: center; justify-content: space-between; gap: 8px 16px; }
