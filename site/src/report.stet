@@ -67,6 +67,7 @@ fn ways_at_par(puzzle: Puzzle, shortest: [List<Finish>]) -> Ways {
 
   var rows = List.filled(puzzle.tune.size + 1, List<Ways>())
   for place in reverse 0..=puzzle.tune.size {
+    // Every strike rings at least one note, so a row needs only the rows after it.
     invariant are_counts_from(puzzle, place + 1, shortest, rows)
 
     var row = List<Ways>()
@@ -127,6 +128,7 @@ fn longest_run(puzzle: Puzzle) -> Run {
 
   var rows = List.filled(puzzle.tune.size + 1, List<Run>())
   for place in reverse 0..=puzzle.tune.size {
+    // Here too, the rows after this one are already right.
     invariant are_longest_from(puzzle, place + 1, rows)
 
     var row = List<Run>()
