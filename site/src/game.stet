@@ -1,5 +1,5 @@
-// One attempt at a puzzle. A strike counts at once, but the machine takes time to play it, so a
-// quick player gets ahead of the bells. `played` says how far the machine has got.
+// One attempt at a puzzle. A strike counts at once, but the machine takes time to play it, and
+// `played` says how far it has got.
 import ./bell { Bell }
 import ./drum { Lever, Step, bells_of, movements, music }
 import ./par { can_finish, is_playable }
@@ -116,6 +116,14 @@ pub fn Game.rewound(self) -> Game {
   claim result.steps == @steps
 
   Game { ..self, played: 0 }
+}
+
+// Hands out at once all the steps that are left before the latest strike's own notches.
+pub fn Game.catch_up(edit self) -> List<Step> {
+  lever = @strikes.last() else return []
+  from = @played
+  @played = max(from, @steps.size - lever.turn)
+  @steps[from..@played]
 }
 
 // Hands out each step once, in order, and returns none when the machine has caught up.

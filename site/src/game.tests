@@ -18,7 +18,7 @@ test "a preview starts where the drum was left, and goes round with it" {
   expect game_after("E1").phrase_of(Lever { bell: :e, turn: 4 }) == [:e, :c, :g, :d]
 }
 
-type Move = strike(u8) | take_back | play_step
+type Move = strike(u8) | take_back | play_step | catch_up
 
 test "the steps that were handed out and not taken back are those that have been played" (
   moves: List<Move>,
@@ -29,6 +29,7 @@ test "the steps that were handed out and not taken back are those that have been
       :strike(pick) => _ = game.strike(copy game.puzzle.levers[pick % 4])
       :take_back => game.take_back()
       :play_step => if game.play_step() is some(step) { handed_out.push(step) }
+      :catch_up => handed_out += game.catch_up()
     }
 
     handed_out.truncate(game.strikes.sum(lever => 1 + lever.turn))

@@ -8,7 +8,9 @@ pub data Model {
   // The sounds that each strike makes.
   strikes: List<Text> = [],
 
-  // What has yet to sound: first all that the strikes owe, and then the tune if it was asked for.
+  // What has yet to sound: first what's hurried, up to the latest lever's bell, then what that
+  // strike's notches owe, and then the tune if it was asked for.
+  hurried: Text = "",
   owed: Text = "",
   performance: Text = "",
   best: Int? = none,
@@ -24,15 +26,16 @@ pub fn Model.is_solved(self) -> Bool { @notes() == @tune }
 
 pub fn Model.is_locked(self) -> Bool { @is_solved() or not @tune.starts_with(@notes()) }
 
-fn Model.sounded(self) -> Text {
+// What's hurried is drawn without waiting to be heard.
+fn Model.drawn(self) -> Text {
   sounds = @strikes.join("")
   sounds[..sounds.size - @owed.size]
 }
 
-pub fn Model.notes_sounded(self) -> Size { notes_in(@sounded()).size }
+pub fn Model.notes_drawn(self) -> Size { notes_in(@drawn()).size }
 
 pub fn Model.drum_from_reader(self) -> Text {
-  position = notches_in(@sounded()) % @drum.size
+  position = notches_in(@drawn()) % @drum.size
   @drum[position..] + @drum[..position]
 }
 
@@ -47,23 +50,30 @@ pub fn Model.strike(edit self, letter: Str, turn: Size) {
   }
 
   @strikes.push(sounds)
-  @owed += sounds
+  @hurried += @owed + letter
+  @owed = sounds[1..]
   @performance = if @is_solved() { @tune } else { "" }
   if @is_solved() { @best = min(@strikes.size, @best else @strikes.size) }
 }
 
 pub fn Model.undo(edit self) {
-  undone = @strikes.pop() else ""
-  @owed.truncate(max(0, @owed.size - undone.size))
+  _ = @strikes.pop()
+  @owed = ""
   @performance = ""
 }
 
-pub fn Model.start_over(edit self) { self = Model { tune: @tune, drum: @drum, best: @best } }
+pub fn Model.start_over(edit self) {
+  self = Model { tune: @tune, drum: @drum, hurried: @hurried, best: @best }
+}
 
-pub fn Model.due(self) -> Text { @owed + @performance }
+pub fn Model.reload(edit self) { self = Model { tune: @tune, drum: @drum, best: @best } }
+
+pub fn Model.due(self) -> Text { @hurried + @owed + @performance }
 
 pub fn Model.cross_off(edit self, count: Size) {
-  from_strikes = min(count, @owed.size)
-  @owed = @owed[from_strikes..]
-  @performance = @performance[count - from_strikes..]
+  from_hurried = min(count, @hurried.size)
+  from_owed = min(count - from_hurried, @owed.size)
+  @hurried = @hurried[from_hurried..]
+  @owed = @owed[from_owed..]
+  @performance = @performance[count - from_hurried - from_owed..]
 }

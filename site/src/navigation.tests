@@ -123,12 +123,12 @@ test "coming back opens the first song that hasn't been rung" {
   expect marks(open_tab("/"), "h2") == "2. Three Blind Mice"
 }
 
-test "leaving a song silences it" {
+test "leaving a song silences it, from the last lever's bell on" {
   tab = open_tab("/")
   strike(tab, "E8 E8")
   tab.click("Next tune")
   wait(30s)
-  expect heard() == "E"
+  expect heard() == "EDC" + "E"
 }
 
 test "a link brings its own puzzle, whose par is searched for" {

@@ -1,5 +1,5 @@
 import test_tabs { becomes_true, css, open_tab, wait }
-import ./player { Ear, heard, marks, strike }
+import ./player { Ear, click_all, heard, marks, strike }
 
 with test_tabs, Speaker = Ear {}
 
@@ -11,16 +11,11 @@ test "strikes that come faster than the drum turns still sound each pin once, in
   expect Speaker.click.calls.size == 9
 }
 
-test "a strike that comes early waits its turn, and doesn't hurry the drum" {
+test "a strike that comes early hurries the drum, and doesn't wait its turn" {
   tab = open_tab("/")
   strike(tab, "E3 E3 D1")
-
-  // The notes are due after 0, 2, 4, 8 and 10 half beats of 130ms, and this looks between them.
-  wait(130ms)
-  for so_far in ["E", "ED", "EDC", "EDC", "EDCE", "EDCED"] {
-    expect heard() == so_far
-    wait(260ms)
-  }
+  wait(250ms)
+  expect heard() == "EDCED"
 }
 
 test "winding back is silent, and a pin that never passed never sounds" {
@@ -32,12 +27,28 @@ test "winding back is silent, and a pin that never passed never sounds" {
   expect heard() == "ED"
 }
 
-test "undoing a strike that's still waiting lets the one before it finish" {
+test "a lever that's taken back at once is still heard, after the pins before it and with none after" {
   tab = open_tab("/")
-  strike(tab, "E8 C1")
-  tab.click("Undo")
+  strike(tab, "E8 E3")
+  match each(["Undo", "Start over", "#2"]) {
+    "#2" => tab.visit("/#2")
+    label => tab.click(label)
+  }
+
+  wait(250ms)
+  expect heard() == "EDCE"
   wait(10s)
-  expect heard() == "EDC"
+  expect heard() == "EDCE" and Speaker.click.calls.size == 8
+}
+
+test "Listen waits for a quick run, even after Start over" {
+  tab = open_tab("/")
+  strike(tab, "E8 E3")
+  click_all(tab, ["Start over", "Listen"])
+  wait(700ms)
+  expect heard() == "EDCE"
+  wait(10s)
+  expect heard() == "EDCE" + "EDCEDC"
 }
 
 test "a muted page plays in silence, even after a reload" {
@@ -127,6 +138,8 @@ test "however a tune is asked for, and however the drum ends, its bells come one
     }
   }
 
+  // Only the quick run up to the last lever's bell is closer than this.
+  wait(130ms)
   for _ in 0..120 {
     earlier = heard().size
     wait(60ms)

@@ -1,4 +1,5 @@
 // The game that's being played.
+import ./backlog { Backlog }
 import ./drum { Lever }
 import ./game { Game }
 import ./hints { hint_for }
@@ -13,6 +14,9 @@ import ./timing { pause_after_step }
 pub var song = songs[0]
 pub var game = Game(songs[0].puzzle)
 
+// This outlasts Undo and Start over, so that a lever is heard however soon it's taken back.
+var backlog = Backlog()
+
 // The copy of a solved game that the machine is playing through by itself.
 var peal: Game? = none
 
@@ -22,7 +26,10 @@ var touched: Lever? = none
 var wants_hint = false
 
 // The drum never stops while a strike has steps left to play.
-tested claim run_machine.running or @game.played == @game.steps.size
+tested claim run_machine.running or (@game.played == @game.steps.size and @backlog.is_empty())
+
+// No strike waits its turn: all that the drum has left to turn is the latest one's.
+tested claim @game.steps[@game.played..].all(step => step is :notch(_))
 
 // No tune is played while a strike's pins are ringing.
 tested claim if run_machine.running { ringing.recital_place is none and @peal is none }
@@ -73,6 +80,7 @@ pub fn strike(lever: Lever) {
   @touched = none
   @wants_hint = false
   hush()
+  @backlog.add(@game.catch_up(), Clock.monotonic())
   run_machine()
   if @game.verdict() == :solved {
     progress.record(@game)
@@ -90,7 +98,7 @@ pub fn undo() {
 pub fn start_over() {
   @wants_hint = false
   hush()
-  run_machine.stop()
+  if @backlog.is_empty() { run_machine.stop() }
   @game = Game(@song.puzzle)
 }
 
@@ -116,14 +124,19 @@ pub fn hush() {
   @peal = none
 }
 
-// Only one of these runs, so a strike that comes early waits for those before it.
+// A new strike cuts a pause short. No step is lost by that, since none is held across a pause.
 action run_machine() {
-  skip if running
+  restart if running
 
-  while @game.play_step() is some(step) {
-    ringing.sound(step)
-    if @game.played == @game.steps.size { return }
+  while not @backlog.is_empty() {
+    pause = @backlog.pause(Clock.monotonic())
+    if pause > 0s { await sleep(pause) }
+    if @backlog.take_next() is some(step) { ringing.sound(step) }
+  }
+
+  while @game.played < @game.steps.size {
     await sleep(pause_after_step(@game, :brisk))
+    if @game.play_step() is some(step) { ringing.sound(step) }
   }
 }
 

@@ -52,6 +52,7 @@ fn Trial.play(edit self, moves: [Move]) {
     @make(move)
     @check_sounds()
     if move is :let_it_finish | :finish_hidden { expect @model.due() == "" }
+    if move is :pause(time) and time >= 250ms { expect @model.hurried == "" }
     @check_screen()
   }
 }
@@ -101,7 +102,7 @@ fn Trial.make(edit self, move: Move) {
     }
     :reload => {
       @tab.reload()
-      @model.start_over()
+      @model.reload()
     }
   }
 }
@@ -130,7 +131,7 @@ fn Trial.check_screen(self) {
 
   // While a solved tune rings out, the page draws that and not the game.
   if is_playing_tune and @model.is_solved() { return }
-  expect @tab.count(css(".rung .bead")) == min(@model.notes_sounded(), @model.tune.size)
+  expect @tab.count(css(".rung .bead")) == min(@model.notes_drawn(), @model.tune.size)
   drum = @tab.name_of(css(".wheel")).replace("bare", ".").replace(", ", "")
   expect drum.cut_last(' ').1 == @model.drum_from_reader()
 }

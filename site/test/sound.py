@@ -22,8 +22,10 @@ EAVESDROPPER = """
 class SoundTest(chromium.PageTest):
     def test_every_bell_has_its_own_pitch_as_it_is_played_and_as_it_rings_out(self):
         tab = self.open(SCALE)
-        tab.click("Strike low G, 5 notches", "Strike F, 4 notches")
-        tab.wait(18)
+        tab.click("Strike low G, 5 notches")
+        tab.wait(3)
+        tab.click("Strike F, 4 notches")
+        tab.wait(15)
         self.assertEqual(ear.names(tab.recording()), "gabCDEFGABc" * 2)
 
     def test_a_bare_notch_clicks_and_rings_nothing(self):
