@@ -2,8 +2,8 @@
 // quick run, since a chord would have no order, and each lever's bell ends a run.
 import ./drum { Step }
 
-// This leaves half of a quarter of a second for the press itself, and for the sound card.
-const longest_wait = 120ms
+// The rest of the quarter of a second is for the press itself, a slow frame and the sound card.
+const longest_wait = 100ms
 
 data Owed { step: Step, due: MonotonicTime }
 

@@ -28,22 +28,22 @@ fn backlog_of(steps: [Step]) -> Backlog {
 test "a lever with nothing before it rings at once" { expect times(backlog_of([lever])) == [0] }
 
 test "a short run takes only the time that it needs" {
-  expect times(backlog_of([bare, pin, bare, lever])) == [10, 50, 60, 100]
+  expect times(backlog_of([bare, pin, lever])) == [10, 50, 90]
 }
 
 test "a long run is squeezed evenly" {
-  expect times(backlog_of([pin; 9] + [lever])) == [12, 24, 36, 48, 60, 72, 84, 96, 108, 120]
+  expect times(backlog_of([pin; 9] + [lever])) == [10, 20, 30, 40, 50, 60, 70, 80, 90, 100]
 }
 
 test "late timers don't add up" {
   lag = each(1..60)
-  expect times(backlog_of([pin; 9] + [lever]), lag: lag).all(ms => ms <= 120 + lag)
+  expect times(backlog_of([pin; 9] + [lever]), lag: lag).all(ms => ms <= 100 + lag)
 }
 
 test "a later strike has its own time, and doesn't hold up the one before it" {
   var backlog = backlog_of([pin, lever])
-  backlog.add([pin, pin, lever], at(100))
-  expect times(backlog, from: 100) == [110, 120, 153, 186, 220]
+  backlog.add([pin, pin, lever], at(80))
+  expect times(backlog, from: 80) == [90, 100, 126, 153, 180]
 }
 
 test "however many steps are owed, none is late" (runs: List<List<Step>>) {
@@ -51,5 +51,5 @@ test "however many steps are owed, none is late" (runs: List<List<Step>>) {
   for run in runs { backlog.add(run + [lever], at(0)) }
 
   found = times(backlog)
-  expect found.size == runs.sum(run => run.size + 1) and found.all(ms => 0 <= ms <= 120)
+  expect found.size == runs.sum(run => run.size + 1) and found.all(ms => 0 <= ms <= 100)
 }

@@ -139,7 +139,7 @@ test "however a tune is asked for, and however the drum ends, its bells come one
   }
 
   // Only the quick run up to the last lever's bell is closer than this.
-  wait(130ms)
+  wait(110ms)
   for _ in 0..120 {
     earlier = heard().size
     wait(60ms)

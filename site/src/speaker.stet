@@ -77,7 +77,8 @@ fn cut_off() {
 }
 
 fn Rig.new(context: AudioContext) -> Rig {
-  limiter = DynamicsCompressorNode(context, threshold: -10, knee: 8, ratio: 10)
+  // It has to be quick and hard, since a quick run piles up many strokes of one bell.
+  limiter = DynamicsCompressorNode(context, threshold: -10, knee: 8, ratio: 20, attack: 0.001)
   limiter.connect(context.destination)
   Rig {
     context,

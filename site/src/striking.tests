@@ -1,5 +1,5 @@
 // When each bell rings, for a player who doesn't wait for the drum.
-import test_tabs { css, open_tab, wait }
+import test_tabs { css, open_blank_tab, open_tab, wait }
 import ./player { Ear, heard, marks, status, strike, tally }
 import ./speaker { Speaker }
 
@@ -78,6 +78,34 @@ test "a muted page is drawn as promptly" {
   expect marks(tab, ".rung .bead") == "C D"
   wait(5s)
   expect heard() == "" and Speaker.click.calls.is_empty()
+}
+
+type Hand = mouse | key | finger
+
+test "by mouse, key or touch, the drum and the tune stand as the earlier strike leaves them" {
+  set_time_limit(120s)
+  hand = each(Hand.all)
+  tab = open_blank_tab()
+  if hand == :finger { tab.add_touch_screen() }
+
+  // E lasts so long that its one notch is still to come when this looks.
+  tab.visit("/#C8D8F8E8G8/D.......FG../C9E1/")
+  strike(tab, "C9")
+  wait(5s)
+  at_rest = tab.bounding_boxes(css(".pin"))
+  tab.click("Undo")
+  wait(1s)
+  strike(tab, "C9")
+  expect tab.bounding_boxes(css(".pin")) != at_rest
+  match hand {
+    :mouse => tab.click("Strike E, 1 notch")
+    :key => tab.press("e")
+    :finger => tab.tap("Strike E, 1 notch")
+  }
+
+  wait(250ms)
+  expect heard() == "CDF" + "CDFE" and marks(tab, ".rung .bead") == "C D F E"
+  expect tab.bounding_boxes(css(".pin")) == at_rest
 }
 
 test "the latest strike plays out in the tune's rhythm" {

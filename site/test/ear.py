@@ -26,6 +26,13 @@ def names(channels):
     return "".join(sound.name for sound in sounds(channels))
 
 
+def newest(since, by, channels):
+    """The bell that has begun between these two times, however many clicks came with it."""
+    span = WINDOW / SAMPLE_RATE
+    before, after = (map(sum, zip(*between(end - span, end, channels))) for end in (since, by))
+    return name_at([*before, *after], WINDOW)
+
+
 def peak(channels):
     return max(abs(sample) for channel in channels for sample in channel)
 

@@ -34,6 +34,29 @@ class SoundTest(chromium.PageTest):
         tab.wait(3)
         self.assertEqual(ear.names(tab.recording()), "C..E")
 
+    def test_a_key_is_heard_within_a_quarter_of_a_second_though_the_drum_is_turning(self):
+        tab = self.open("#C8D8E8C8D8E8/............/C9D9E9/Slow%20Bells")
+        tab.press("q")
+        tab.wait(0.3)
+        presses = []
+        for key in "we":
+            presses.append(tab.seconds_recorded())
+            tab.press(key)
+            tab.wait(0.3)
+        recording = tab.recording()
+        self.assertEqual([ear.newest(it, it + 0.25, recording) for it in presses], ["D", "E"])
+
+    def test_a_pin_that_is_hurried_is_heard_before_the_lever_that_hurried_it(self):
+        tab = self.open("#C8E8G8/E./C1G1/")
+        tab.click("Strike C, 1 notch")
+        tab.wait(0.5)
+        pressed = tab.seconds_recorded()
+        tab.click("Strike G, 1 notch")
+        tab.wait(0.5)
+        recording = tab.recording()
+        self.assertEqual(ear.newest(pressed, pressed + 0.085, recording), "E")
+        self.assertEqual(ear.newest(pressed + 0.085, pressed + 0.25, recording), "G")
+
     def test_listen_plays_the_tune_in_its_rhythm(self):
         tab = self.open("#1")
         tab.click("Listen")
@@ -61,6 +84,12 @@ class SoundTest(chromium.PageTest):
             tab.wait(7)
             self.assertIn("Rung in 6 strikes. It can be done in 5.", tab.run("document.body.innerText"))
             self.assertLess(ear.peak(tab.recording()), 1.0, bell)
+
+    def test_the_clicks_of_ten_levers_that_are_struck_together_do_not_clip(self):
+        tab = self.open(f"#{'C1' * 48}/./C9/")
+        tab.click(*["Strike C, 9 notches"] * 10)
+        tab.wait(1)
+        self.assertLess(ear.peak(tab.recording()), 1.0)
 
     def test_a_strike_brings_the_sound_back_after_a_phone_has_suspended_it(self):
         tab = self.open(SCALE)
