@@ -160,3 +160,18 @@ test "the report doesn't hide the pinsmith's progress on a small phone" {
   expect is_inside(progress, tab.bounding_box(css(".scroller")))
   expect not progress.overlaps(tab.bounding_box(css(".report")))
 }
+
+test "nothing covers Pin the drum on a small phone, for someone who has only tapped out a tune" {
+  set_time_limit(120s)
+  tab = open_blank_tab()
+  if each(false, true) { tab.add_touch_screen() }
+  tab.resize(360, 640)
+  tab.visit("/")
+  click_all(tab, ["Workshop", "Add E", "Add D", "Add C", "Add E", "Add D", "Add C"])
+  expect tab.count(css(".report, .marked")) == 0
+  expect is_inside(tab.bounding_box("Pin the drum"), tab.bounding_box(css(".scroller")))
+  tab.click("Pin the drum")
+  progress = tab.bounding_box(css("progress"))
+  expect is_inside(progress, tab.bounding_box(css(".scroller")))
+  expect not progress.overlaps(tab.bounding_box(css(".order button")))
+}

@@ -19,6 +19,25 @@ test "the report begins at six notes, and follows the tune" {
   expect report(tab) == "Par 2, in 3 ways."
 }
 
+test "there's no report and no mark while the draft has no levers and its controls are folded" {
+  tab = open_tab("/")
+  tab.click("Workshop")
+  expect tab.count(css(".report")) == 0
+  click_all(tab, ["Add E", "Add D", "Add C", "Add E", "Add D", "Add C"])
+  expect tab.count(css(".report")) == 0 and marked(tab) is none
+  expect tab.name_of(css(".note:first-child")) == "Note 1: E, 2 half beats"
+  tab.click("Make the machine by hand")
+  expect report(tab) == "No solution: 0 of 6 notes can be rung." and marked(tab) == 1
+  click_all(tab, ["Add a lever to E", "Make the machine by hand"])
+  expect report(tab) == "No solution: 1 of 6 notes can be rung." and marked(tab) == 2
+
+  // Pins alone don't bring it back, and another tab's change counts too.
+  click_all(open_bench("/"), [
+    "Lever E +1", "Remove the lever", "Add a notch", "Set the notch to D",
+  ])
+  expect tab.count(css(".report")) == 0 and marked(tab) is none
+}
+
 test "Start from makes an offer if any part of the draft isn't blank, which lasts ten seconds" {
   tab = open_tab("/#1")
   (key, saved) = each(("draft", `"G2"`), ("title", `"Mine"`), ("machine", `"./"`))
@@ -42,6 +61,7 @@ test "a tune and a title that were saved before there was a machine are kept" {
   tab.reload()
   tab.click("Workshop")
   expect drafted_tune(tab) == "C1 D2 E4 C1 D2 E4" and tab.value("Title") == "Old"
+  tab.click("Make the machine by hand")
   expect report(tab) == "No solution: 0 of 6 notes can be rung." and marked(tab) == 1
 }
 

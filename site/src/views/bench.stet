@@ -8,6 +8,9 @@ import ./levers { Levers }
 // Someone who only wants the drum pinned need never see the machine's controls.
 pub var is_unfolded = false
 
+// Nor need they be told that a machine which they never began has no solution.
+pub live shows_report = @is_unfolded or not workshop.machine.levers.is_empty()
+
 fn toggle_fold() {
   @is_unfolded = not @is_unfolded
   if @is_unfolded {
@@ -24,7 +27,7 @@ pub view Bench() {
       "Make the machine by hand"
     </button>
   </h3>
-  <ReportBar/>
+  if @shows_report { <ReportBar/> }
   if @is_unfolded {
     <Barrel/>
     <Levers/>

@@ -7,7 +7,8 @@
 .scroller { overflow: hidden auto; overscroll-behavior: contain; padding-inline: var(--edge); scroll-padding-block: 76px; scrollbar-width: thin; scrollbar-color: var(--wire) transparent; }
 
 p { margin: 0; color: var(--faint); }
-progress { position: sticky; bottom: 72px; z-index: 3; width: 100%; }
+progress { position: sticky; bottom: 6px; z-index: 3; width: 100%; }
+progress.above-report { bottom: 72px; }
 fieldset { display: grid; grid-template-columns: minmax(0, 1fr); gap: 14px; min-width: 0; margin: 0; padding: 4px 0 14px; border: 0; }
 
 .opening { display: flex; flex-wrap: wrap; align-items: center; justify-content: space-between; gap: 8px 16px; }
@@ -52,4 +53,11 @@ small { color: var(--faint); }
   .bells :global(svg) { max-height: 52px; }
   .order { grid-template-columns: 3fr 2fr; }
   .order button { grid-column: 1 / -1; justify-self: stretch; }
+}
+
+/* This leaves room for Pin the drum under a short tune, even with a touch screen's larger fields. */
+@media (max-width: 760px) and (max-height: 700px) {
+  fieldset { gap: 8px; padding-top: 0; }
+  .bells :global(svg) { max-height: 44px; }
+  .order { row-gap: 6px; }
 }

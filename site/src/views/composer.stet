@@ -38,6 +38,7 @@ pub view Composer() {
         <Order/>
         if workshop.pin_drum.running {
           <progress
+            class.above-report={bench.shows_report}
             aria-label="Pinning the drum"
             max={workshop.batches}
             value={workshop.batches_done}

@@ -5,6 +5,7 @@ import ../puzzle { Length, Note }
 import ../ringing
 import ../wording
 import ../workshop
+import ./bench
 import ./rack { Rack }
 
 pub view Stave() {
@@ -20,7 +21,7 @@ pub view Stave() {
 }
 
 view NoteButton(place: Size, note: Note, height: F64) {
-  is_marked = workshop.report == :unsolvable(place)
+  is_marked = bench.shows_report and workshop.report == :unsolvable(place)
   remark = if is_marked { ", where your machine stops short" } else { "" }
 
   <button
