@@ -32,8 +32,9 @@ claim never uses session.undo except [keys.press, controls.Controls]
 claim never uses session.start_over except [keys.press, controls.Controls, session.open]
 claim never uses session.open except [navigation.follow_address]
 
-// Only the keys and the levers strike, and only a strike records a best.
+// Only the keys and the levers strike, and only a strike hurries the drum or records a best.
 claim never uses session.strike except [keys.press, keyboard.Baton]
+claim never uses Game.catch_up except [session.strike]
 claim never uses progress.record except [session.strike]
 
 // Only the two functions that obey Mute start a sound, and only Mute cuts one off.

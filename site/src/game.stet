@@ -120,6 +120,18 @@ pub fn Game.rewound(self) -> Game {
 
 // Hands out at once all the steps that are left before the latest strike's own notches.
 pub fn Game.catch_up(edit self) -> List<Step> {
+  // However it's hurried, no pin is skipped, repeated or out of order.
+  claim @played_steps() == old @played_steps() + result
+  claim @strikes == old @strikes and @puzzle == old @puzzle
+
+  // No lever is left waiting, and none of the latest one's notches is hurried.
+  claim every step in @steps[@played..] { step is :notch(_) }
+  claim if result.size > 0 {
+    @played_steps()
+      == movements(@puzzle.drum, @strikes[..@strikes.size - 1])
+        + [Step.strike(@strikes[@strikes.size - 1])]
+  }
+
   lever = @strikes.last() else return []
   from = @played
   @played = max(from, @steps.size - lever.turn)
