@@ -1,5 +1,6 @@
 #!/usr/bin/env -S python3 -B
 """Plays the built page in Chromium, and listens to the samples that would reach the sound card."""
+import itertools
 import time
 import unittest
 
@@ -77,11 +78,15 @@ class SoundTest(chromium.PageTest):
     def test_the_largest_puzzle_does_not_clip_when_one_bell_rings_as_fast_as_it_can(self):
         levers = "".join(f"{bell}1{bell}7{bell}9" for bell in ear.HERTZ)
 
-        # These are the three whose strokes add up the most.
-        for bell, spoken in [("g", "low G"), ("C", "C"), ("c", "high C")]:
+        # These are the three whose strokes add up the most in the tune's rhythm. Each is played in
+        # that rhythm, and in one quick run.
+        bells = [("g", "low G"), ("C", "C"), ("c", "high C")]
+        for (bell, spoken), pause in itertools.product(bells, [8 * 0.13, 0.001]):
             tab = self.open(f"#{f'{bell}1' * 48}/{bell * 32}/{levers}/")
-            tab.click(*[f"Strike {spoken}, 7 notches"] * 6)
-            tab.wait(7)
+            for _ in range(6):
+                tab.click(f"Strike {spoken}, 7 notches")
+                tab.wait(pause)
+            tab.wait(7 - 6 * pause)
             self.assertIn("Rung in 6 strikes. It can be done in 5.", tab.run("document.body.innerText"))
             self.assertLess(ear.peak(tab.recording()), 1.0, bell)
 
