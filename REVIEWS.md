@@ -38,3 +38,40 @@ README.md names each of these. They were tried, and could hurt a player.
 - Keeping, removing and bringing back puzzles in two tabs, and reloading just after Keep this machine.
 - Pinning 48 notes at Fiendish, which took 6 s on eleven bells and 17 s on one.
 - The promised layout, for eight games in each of 193 windows.
+
+## 2027-01-08, of c08e36d
+
+A second look at the same code, where the first didn't go. One small bug was found, and the one above is still open. The released page was played in headless Chromium, in real time. Touch, keyboard layouts and high contrast were emulated. Nobody listened.
+
+### Bug: a click on a workshop bell is lost if that bell rings during it
+
+**Input.** With a mouse, open song 9, Jingle Bells. In the workshop press Start from, and then Play it. Click the bell E, holding the button for a tenth of a second, so that it goes down just before the tune's fifth note, an E, and comes up just after.
+
+**The right answer** is a 26th note, E, and the playing stops. README.md says that with no note chosen "a bell adds a note at the end", and the same click made between two notes does just that.
+
+**What it did,** three times out of three: nothing. The draft kept its 25 notes, the tune played on, and nothing said why. The tune's own E rang and swung under the pointer, so the click looked and sounded as if it had worked.
+
+- Correcting a note while listening fails in the same way. With note 8 chosen, that click left it a G, three times out of three.
+- Of 25 such clicks at random moments of a tune that's mostly Es, 2 were lost. With nothing playing, none was.
+- A finger that was held on the bell as it rang did add its note.
+
+### For the owner to decide
+
+1. **Pin the drum all but stops while its tab is hidden.** Start from song 12 and pin it at Tricky, which takes 3 s in view. With the window minimized, it was two thirds done after five minutes, and gaining a hundredth a minute. It finished within a second of being shown again, and nothing was lost.
+2. **The keys do nothing in a Russian or Greek layout.** The lever says E, but the key with E printed on it strikes nothing until the layout is switched. The mouse still works.
+3. **In high contrast, the tune doesn't show how far the player has got.** With forced colors, the notes that have rung, the next one and the rest all look alike. Only a struck note gets its number.
+4. **Undo moves from under the pointer.** Finish song 1 in four strikes (keys E, E, W, Q) and ask for a hint, which says to undo three. After one Undo, Hint is in its place, so more presses there undo nothing. That's so at 1280 by 800 and at 360 by 640.
+5. **A phone on its side opens with no lever in view.** README.md allows smaller windows to scroll. At 844 by 340, song 12 shows only its tune and the bar of controls. Every lever can be scrolled to.
+
+### Tried, with nothing wrong
+
+- Storage that's full, freed again or blocked. The game, Mute and the workshop went on, and a full store was reported.
+- Leaving the page and coming Back, after another tab had changed the draft, a best, Mute and the list. Back during a pinning. The site in a subfolder, as index.html, and with a query string.
+- Mute, measured at the output of Chromium's own audio, and the audio's load after 60 rounds of muting at a person's pace. Only a script's 100 rounds, with no pause, made the sound fall behind.
+- The first strikes on a new page, as little as 30 ms apart, while the sound is starting. The drum's drawn angle after a hurrying strike, with its animation on.
+- Keys after the control with the focus was disabled or removed, behind the workshop, and just after typing a title. Enter held on a lever or on Remove.
+- Double clicks on a song, Remove and Bring it back. Quick taps on neighboring levers, and on one bell or tool of the workshop.
+- Titles such as `..`, `:~:text=`, `100%25`, combining accents and half an emoji, opened in a new browser, and one typed through an input method.
+- Pinning four odd tunes at each level, and a list of 174 puzzles after a reload.
+- Reaching every button of song 12 in eight more windows, down to 320 by 180.
+- About 3,300 random clicks, taps, keys, Backs and Forwards, with no panic or error.
