@@ -1,6 +1,7 @@
 // Each press on a lever or a workshop bell counts once.
+import random
 import test_tabs { BrowserTab, css, open_blank_tab, wait }
-import ./player { Ear, drafted_tune, heard, marks, status, tally }
+import ./player { Ear, drafted_tune, heard, marks, sounds, status, tally }
 import ./speaker { Speaker }
 
 with test_tabs, Speaker = Ear {}
@@ -19,8 +20,12 @@ fn land(tab: BrowserTab, target: Str, finger: Int = 1) {
   tab.finger_down(target, 20.0, 16.0, finger: finger)
 }
 
+fn page_of(tab: BrowserTab) -> Text {
+  css(if tab.count(css("dialog")) == 0 { "body" } else { "dialog" })
+}
+
 fn rest_thumb(tab: BrowserTab, finger: Int) {
-  tab.finger_down(css("body"), 2.0, 300.0, finger: finger)
+  tab.finger_down(page_of(tab), 2.0, 300.0, finger: finger)
 }
 
 fn tap_overlapping(tab: BrowserTab, first: Str, second: Str) {
@@ -74,4 +79,151 @@ test "a held lever is previewed, a finger that slides off strikes nothing, and a
   tab.tap("Strike E, 8 notches")
   wait(3s)
   expect heard() == "EDC" and tally(tab)[0] == "1" and marks(tab, ".foreseen") == ""
+}
+
+type Board = levers | bells
+
+// The levers all ring C, and are told apart by their clicks.
+table button_on(board: Board, index: Int) -> Str {
+  :levers | 0 => "Strike C, 1 notch"
+  :levers | 1 => "Strike C, 2 notches"
+  :levers | _ => "Strike C, 3 notches"
+  :bells  | 0 => "Add C"
+  :bells  | 1 => "Add D"
+  :bells  | _ => "Add E"
+}
+
+fn open_board(board: Board) -> BrowserTab {
+  tab = open_phone("/#{"C1".repeat(48)}/./C1C2C3/")
+  if board == :bells { tab.tap("Workshop") }
+  tab
+}
+
+// The index of each button that has counted, in order.
+fn counted(tab: BrowserTab, board: Board) -> List<Int> {
+  wait(2s)
+  match board {
+    :levers => sounds().split('C').list()[1..].map(clicks => clicks.size - 1)
+    :bells => drafted_tune(tab).words().list().map(note => Int(note[0] - 'C'))
+  }
+}
+
+type Gesture = land | rest | lift | roll | slide_off | slide_off_and_back | interrupt
+
+// `on` is the button that the finger landed on, until it slides off.
+data Held { finger: Int, on: Int? }
+
+test "whatever the other fingers do, each that lands and lifts on a button counts as it lifts" {
+  set_time_limit(120s)
+  board = each(Board.all)
+  tab = open_board(board)
+  var rng = random.new(each(0..3)), held = List<Held>(), presses = List<Int>()
+  var gestures = Gesture.all.flat_map(gesture => [:land, :lift, gesture, gesture, :lift])
+  rng.shuffle(edit gestures)
+  for gesture in gestures + [Gesture.lift; 3] {
+    free = [1, 2, 3].first_where(finger => held.all(other => other.finger != finger))
+    index = rng.below(3)
+    button = button_on(board, index)
+    match gesture {
+      :lift => {
+        if held.is_empty() { continue }
+        lifted = held.remove(rng.below(held.size))
+        tab.finger_up(finger: lifted.finger)
+        if lifted.on is some(pressed) { presses.push(pressed) }
+      }
+      :land | :rest => {
+        finger = free else continue
+        if gesture == :land { land(tab, button, finger: finger) } else { rest_thumb(tab, finger) }
+        held.push(Held { finger, on: if gesture == :land { some(index) } else { none } })
+      }
+      :interrupt => {
+        if not held.is_empty() { tab.cancel_touch() }
+        held.clear()
+      }
+
+      // The others lift first, since a finger that moves beside another pinches the page.
+      :roll | :slide_off | :slide_off_and_back => {
+        for lifted in held {
+          tab.finger_up(finger: lifted.finger)
+          if lifted.on is some(pressed) { presses.push(pressed) }
+        }
+
+        land(tab, button)
+        tab.finger_move(button, if gesture == :roll { 45.0 } else { -40.0 }, 16.0)
+        if gesture == :slide_off_and_back { tab.finger_move(button, 20.0, 16.0) }
+        held = [Held { finger: 1, on: if gesture == :roll { some(index) } else { none } }]
+      }
+    }
+
+    expect counted(tab, board) == presses
+  }
+}
+
+test "a finger that scrolls counts for nothing, though the button goes with it, and another counts" {
+  board = each(Board.all)
+  tab = open_board(board)
+  tab.resize(360, if board == :levers { 540 } else { 400 })
+  button = button_on(board, 0)
+  before = tab.bounding_box(button)
+  land(tab, button)
+  tab.finger_move(button, 20.0, -10.0)
+  expect tab.bounding_box(button).y < before.y - 5.0
+  land(tab, button_on(board, 1), finger: 2)
+  tab.finger_up(finger: 2)
+  tab.finger_up()
+  expect counted(tab, board) == [1]
+}
+
+test "neither finger of a pinch counts, even one that stays still, or if the pinch is taken back" {
+  board = each(Board.all)
+  tab = open_board(board)
+  land(tab, button_on(board, 0))
+  rest_thumb(tab, 2)
+  tab.finger_move(page_of(tab), 2.0, if board == :levers { 150.0 } else { 450.0 }, finger: 2)
+  if each(false, true) { tab.finger_move(page_of(tab), 2.0, 300.0, finger: 2) }
+  tab.finger_up()
+  tab.finger_up(finger: 2)
+  expect counted(tab, board) == []
+}
+
+test "a lever is previewed just while it's held, even beside a thumb that has slid" {
+  tab = open_phone("/#1")
+  rest_thumb(tab, 2)
+  tab.finger_move(page_of(tab), 2.0, 260.0, finger: 2)
+  land(tab, "Strike E, 8 notches")
+  expect marks(tab, ".foreseen") == "E D C"
+  if each(false, true) { tab.finger_up() } else { tab.cancel_touch() }
+  wait(3s)
+  expect marks(tab, ".foreseen") == ""
+}
+
+test "a finger does nothing on a locked lever, or on a bell while the drum is being pinned" {
+  set_time_limit(120s)
+  tab = open_phone("/#1")
+  tap_overlapping(tab, "Strike D, 4 notches", "Strike E, 3 notches")
+  expect tally(tab)[0] == "1"
+  for label in ["Workshop", "Start from Hot Cross Buns", "Pin the drum"] { tab.tap(label) }
+
+  expect tab.is_disabled("Add low G")
+  land(tab, css(".bells"))
+  tab.finger_up()
+  expect drafted_tune(tab) == "E2 D2 C4 E2 D2 C4"
+}
+
+test "a finger that's held while the song changes strikes nothing in the next" {
+  tab = open_phone("/#2")
+  tab.tap("Songbook")
+  tab.tap(css(".contents li:nth-child(1) a"))
+  land(tab, "Strike E, 3 notches")
+  tab.back()
+  tab.finger_up()
+  expect marks(tab, "h2") == "2. Three Blind Mice" and tally(tab)[0] == "0"
+}
+
+test "a tap on a bell takes the focus from the title, and Enter then presses it once more" {
+  tab = open_board(:bells)
+  tab.type("Title", "Mine")
+  tab.tap("Add D")
+  tab.press("enter")
+  expect tab.is_focused("Add D") and counted(tab, :bells) == [1, 1]
 }
