@@ -1,7 +1,7 @@
 // Each press on a lever or a workshop bell counts once.
 import random
-import test_tabs { BrowserTab, css, open_blank_tab, wait }
-import ./player { Ear, drafted_tune, heard, marks, sounds, status, tally }
+import test_tabs { BrowserTab, css, open_blank_tab, open_tab, wait }
+import ./player { Ear, choose_note, click_all, drafted_tune, heard, marks, sounds, status, tally }
 import ./speaker { Speaker }
 
 with test_tabs, Speaker = Ear {}
@@ -226,4 +226,31 @@ test "a tap on a bell takes the focus from the title, and Enter then presses it 
   tab.tap("Add D")
   tab.press("enter")
   expect tab.is_focused("Add D") and counted(tab, :bells) == [1, 1]
+}
+
+test "a click on a bell that rings during it adds a note, or changes the chosen one" {
+  tab = open_tab("/#9")
+  click_all(tab, ["Workshop", "Start from Jingle Bells"])
+  var notes = drafted_tune(tab).words().list().map(note => Text(note))
+  expect notes.size == 25 and notes[7] == "G2"
+  is_changing = each(false, true)
+  if is_changing { choose_note(tab, 8) }
+  bell = if is_changing { "Change the note to E" } else { "Add E" }
+
+  // Measuring moves this to Chromium. The simulated browser never drops a click.
+  box = tab.bounding_box(bell)
+  tab.click("Play it")
+  tab.point_at(bell, box.width / 2.0, box.height / 2.0)
+
+  // The fifth note comes after ten half beats of 220ms.
+  wait(2150ms)
+  tab.pointer_down()
+  expect heard() == "EEEE"
+  wait(100ms)
+  expect heard() == "EEEEE"
+  tab.pointer_up()
+  if is_changing { notes[7] = "E2" } else { notes.push("E2") }
+  expect drafted_tune(tab) == notes.join(" ") and tab.is_visible("Play it")
+  wait(5s)
+  expect heard() == "EEEEE" + "E"
 }
