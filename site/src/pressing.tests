@@ -254,3 +254,50 @@ test "a click on a bell that rings during it adds a note, or changes the chosen 
   wait(5s)
   expect heard() == "EEEEE" + "E"
 }
+
+type Hand = mouse | finger
+
+// Holds the point that's `x` and `y` pixels into the button, for half a second.
+fn hold(tab: BrowserTab, hand: Hand, button: Str, x: F64, y: F64) {
+  match hand {
+    :mouse => {
+      tab.point_at(button, x, y)
+      tab.pointer_down()
+      wait(500ms)
+      tab.pointer_up()
+    }
+    :finger => {
+      tab.finger_down(button, x, y)
+      wait(500ms)
+      tab.finger_up()
+    }
+  }
+}
+
+test "a press on any part of a button counts once, however it moves or is redrawn meanwhile" {
+  set_time_limit(120s)
+  (board, hand) = (each(Board.all), each(Hand.all))
+  tab = open_board(board)
+  tab.set_reduced_motion(true)
+  button = button_on(board, 0)
+  box = tab.bounding_box(button)
+  tab.click(button)
+  var presses: List<Int> = [0]
+  for y in [1.0, box.height / 4.0, box.height / 2.0, box.height - 2.0] {
+    for x in [box.width * 0.35, box.width / 2.0] {
+      wait(1s)
+      if board == :bells { tab.click("Play it") }
+      hold(tab, hand, button, x, y)
+      presses.push(0)
+      expect counted(tab, board) == presses
+    }
+  }
+}
+
+test "so does a press on an icon that changes meanwhile" {
+  tab = open_tab("/#C1/./C1/")
+  tab.click("Listen")
+  (button, icon) = (tab.bounding_box("Stop"), tab.bounding_box(css(".listen svg")))
+  hold(tab, each(Hand.all), "Stop", icon.x + icon.width / 2.0 - button.x, button.height / 2.0)
+  expect heard() == "CC"
+}
