@@ -72,6 +72,9 @@ dialog {
 .caption { display: flex; flex-wrap: wrap; align-items: center; justify-content: space-between; gap: 6px 12px; }
 .tools { display: flex; flex-wrap: wrap; gap: 6px; }
 
+/* A browser drops a press if what it landed on is removed, as a bell is when it's drawn to swing. */
+button svg { pointer-events: none; }
+
 .toast { overflow-wrap: anywhere; }
 
 /* Over the game, a notice goes at the top and short of Mute, where it covers nothing that's in use. */

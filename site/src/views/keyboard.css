@@ -40,6 +40,8 @@
 }
 
 .baton:active, .baton.down { translate: 0 4px; box-shadow: 0 1px 0 #6f4a22, 0 2px 3px #0009; }
+/* This fills the place that a pressed lever sinks from, so that it stays under the pointer. */
+.baton:active::before { content: ""; position: absolute; inset: -4px 0 50%; }
 .baton:focus-visible { outline: 3px solid #fff; outline-offset: 2px; }
 .baton[aria-disabled="true"] { opacity: 1; filter: brightness(0.55); cursor: not-allowed; }
 .baton.down { filter: brightness(1.15); }
