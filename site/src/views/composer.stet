@@ -12,6 +12,7 @@ import ./belfry { HangingBell }
 import ./bench { Bench }
 import ./mute { MuteButton }
 import ./panel { Panel }
+import ./pressable { Pressable }
 import ./stave { NoteTools, Stave }
 
 const lengths: List<Length> = [1, 2, 3, 4, 6, 8]
@@ -79,13 +80,13 @@ view Bells() {
 
   <div class="bells">
     for bell in Bell.all {
-      <button
+      <Pressable
         class="plain"
         aria-label={
           if is_changing { "Change the note to {bell.spoken}" } else { "Add {bell.spoken}" }
         }
         disabled={workshop.tune.size == most_notes and not is_changing}
-        on.click={
+        on.press={
           if is_changing {
             workshop.change_note(:set_bell(bell))
           } else {
@@ -94,7 +95,7 @@ view Bells() {
         }
       >
         <HangingBell bell={bell}/>
-      </button>
+      </Pressable>
     }
   </div>
 }

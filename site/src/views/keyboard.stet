@@ -3,6 +3,7 @@ import ../drum { Lever }
 import ../keys
 import ../session
 import ../wording
+import ./pressable { Pressable }
 
 pub view Keyboard() {
   <div class="keyboard" role="group" aria-label="Levers">
@@ -16,20 +17,24 @@ pub view Keyboard() {
 
 // A locked lever isn't `disabled`, since that would take the focus from it.
 view Baton(lever: Lever) {
-  <button
+  <Pressable
     class="plain baton"
     class.down={session.shown.lever_down() == lever}
     class.hinted={session.hint == :strike(lever)}
     aria-label={wording.lever_name(lever)}
     aria-disabled={session.verdict is not :unfinished(_)}
-    on.click={session.strike(lever)}
+    on.press={session.strike(lever)}
     on.pointerenter={session.touch(lever)}
     on.pointerleave={session.let_go(lever)}
+    // Once another finger has slid, a new one sends no pointer events.
+    on.touchstart={session.touch(lever)}
+    on.touchend={session.let_go(lever)}
+    on.touchcancel={session.let_go(lever)}
     on.focus={session.touch(lever)}
     on.blur={session.let_go(lever)}
   >
     <span class="cap">{lever.bell.mark}</span>
     <span class="turn">"+{lever.turn}"</span>
     <kbd>{keys.key_for(session.song.puzzle, lever)}</kbd>
-  </button>
+  </Pressable>
 }
