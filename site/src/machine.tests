@@ -224,3 +224,36 @@ test "a tune of one bell has ever more ways, up to every limit" {
   choose_notch(tab, 1)
   expect tab.is_disabled("Remove the notch")
 }
+
+test "a double click on Start from makes one offer, which brings back the player's own draft" {
+  tab = open_bench("/#1")
+  click_all(tab, ["Add C", "Add D", "Add E", "Add F", "Add G", "Add A"])
+  tab.type("Title", "Mine")
+  tab.set_storage_full(each(false, true))
+  tab.double_click("Start from Hot Cross Buns")
+  expect tab.count(css(".toast")) == 1
+  tab.click("Bring it back")
+  expect drafted_tune(tab) == "C2 D2 E2 F2 G2 A2" and tab.value("Title") == "Mine"
+  expect drafted_drum(tab) == "............" and drafted_levers(tab) == ""
+}
+
+test "a double click on a blank draft makes no offer, but a press after a change does" {
+  tab = open_bench("/#1")
+  tab.double_click("Start from Hot Cross Buns")
+  expect tab.count(css(".toast")) == 0
+  click_all(tab, ["Add G", "Start from Hot Cross Buns"])
+  expect tab.count(css(".toast")) == 1
+  tab.click("Bring it back")
+  expect drafted_tune(tab) == "E2 D2 C4 E2 D2 C4 G2"
+}
+
+test "a second Start from leaves the first one's offer the rest of its ten seconds" {
+  tab = open_bench("/#1")
+  click_all(tab, ["Add G", "Start from Hot Cross Buns"])
+  wait(6s)
+  tab.click("Start from Hot Cross Buns")
+  wait(3900ms)
+  expect tab.count(css(".toast")) == 1
+  wait(1s)
+  expect tab.count(css(".toast")) == 0
+}
