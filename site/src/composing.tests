@@ -37,7 +37,7 @@ fn Sitting.make(edit self, change: Change) {
     }
     :start_from_song => {
       @tab.click("Start from Scale")
-      @replace(Offer { tune: "CDE", is_copied: true })
+      if @tune != "CDE" or not @is_copied { @replace(Offer { tune: "CDE", is_copied: true }) }
     }
     :bring_back(pick) if not @offered.is_empty() => {
       index = Int(pick) % @offered.size
@@ -87,4 +87,37 @@ test "notes leave the tune only by Remove a note, or with an offer to bring them
 
 test "each of two offers brings back its own tune" {
   sit_through([:start_from_song, :clear, :add, :clear, :bring_back(each(0, 1)), :bring_back(0)])
+}
+
+test "Start from makes an offer just when it changes the newest draft, apart from the levers' order" {
+  tab = open_tab("/#C2D2E2/DE/D1C2C3/Scale")
+  tab.click("Workshop")
+  tab.click("Start from Scale")
+  (key, saved, is_lost) = each(
+    ("machine", "DE/D1C2C3", false),
+    ("machine", "DE/C2C3D1", false),
+    ("machine", "DE/C3D1C2", false),
+    ("machine", "DE/D1C2", true),
+    ("machine", "DE/D1C2C3E1", true),
+    ("machine", "DE/D1C2C4", true),
+    ("machine", "DE/D2C1C3", true),
+    ("machine", "ED/D1C2C3", true),
+    ("machine", "DE./D1C2C3", true),
+    ("draft", "C2D2F2", true),
+    ("draft", "C2D2E4", true),
+    ("draft", "", true),
+    ("title", "scale", true),
+    ("title", "", true),
+  )
+
+  tab.store(:local, "carillon-{key}", "\"{saved}\"", is_heard: each(true, false))
+  for _ in 0..3 {
+    tab.click("Start from Scale")
+    expect tab.count(css(".toast")) == if is_lost { 1 } else { 0 }
+  }
+
+  if is_lost {
+    tab.click("Bring it back")
+    expect tab.stored(:local, "carillon-{key}") == "\"{saved}\""
+  }
 }
