@@ -24,6 +24,15 @@ pub fn Draft.is_blank(self) -> Bool {
   @tune.is_empty() and @title.is_blank() and @machine == bare_machine
 }
 
+// The order in which the levers were added makes no difference.
+pub fn Draft.is_same_as(self, other: Draft) -> Bool {
+  @tune == other.tune
+    and @title == other.title
+    and @machine.drum == other.machine.drum
+    and @machine.levers.all(lever => other.machine.levers.has(lever))
+    and other.machine.levers.all(lever => @machine.levers.has(lever))
+}
+
 // Returns none if that would break a limit.
 pub fn machine_of(drum: Drum, levers: [Lever]) -> Machine? {
   claim (result is not none) == is_within_limits(drum.notches, levers)

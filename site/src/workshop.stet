@@ -113,11 +113,14 @@ pub action start_from(song: Song) {
 
   copied =
     machine_of(song.puzzle.drum, song.puzzle.levers) else panic("a song is within the limits")
-  var wanted = Draft { tune: song.puzzle.tune, title: song.title, machine: copied }
-  loop {
-    wanted = swap_draft(wanted)
-    if wanted.is_blank() { return }
+  wanted = Draft { tune: song.puzzle.tune, title: song.title, machine: copied }
+  var replaced = swap_draft(wanted)
+
+  // An offer that brought back nothing would be mistaken for an earlier one.
+  if replaced.is_same_as(wanted) { return }
+  while not replaced.is_blank() {
     if not await toasts.show_with_button("The draft was replaced.", "Bring it back") { return }
+    replaced = swap_draft(replaced)
   }
 }
 
