@@ -1,5 +1,5 @@
 // The buttons in the bar of controls stay where the player last found them.
-import test_tabs { BrowserTab, open_tab }
+import test_tabs { BoundingBox, BrowserTab, css, open_blank_tab, open_tab, wait }
 import ./player { Ear, status, strike, tally }
 import ./speaker { Speaker }
 
@@ -36,4 +36,55 @@ test "two clicks in one place undo par, and ask for no hint" {
   click_where_undo_is(tab, 2)
   expect tally(tab) == ["0", "2", "2"]
   expect status(tab) == "The tune begins on E. Strike one of its levers."
+}
+
+// The bar has one row or several in these, and they're short enough to scroll or have room to
+// spare.
+const windows: List<(Int, Int)> = [
+  (320, 568), (320, 1400), (360, 640), (500, 900), (560, 1400), (761, 761), (780, 1200), (844, 340),
+  (900, 1200), (1280, 800), (1920, 1080),
+]
+
+// Where Hint, Undo and Start over are in each window. Nothing else that can be pressed may be
+// there.
+fn places(tab: BrowserTab) -> List<List<BoundingBox>> {
+  windows.map(((width, height)) => {
+    tab.resize(width, height)
+    boxes = ["Hint", "Undo", "Start over"].map(label => tab.bounding_box(label))
+    controls = tab.bounding_boxes(css(".controls :is(button, a)"))
+    for box in boxes {
+      expect controls.filter(other => other.overlaps(box)) == [box]
+    }
+
+    boxes
+  })
+}
+
+test "in any window, Hint, Undo and Start over keep their places however the game stands" {
+  set_time_limit(5m)
+  tab = open_blank_tab()
+  (address, has_touch) =
+    each(("/#1", false), ("/#1", true), ("/#E2D2C4E2D2C4/D.C...../C1C2D1D4E3E8/", false))
+  if has_touch { tab.add_touch_screen() }
+  tab.set_reduced_motion(true)
+  tab.visit(address)
+  at_first = places(tab)
+  for (keys, said) in [
+    ("e", "3 of 6"),
+    ("e w a", "The tune was over"),
+    ("backspace q", "Rung in 4"),
+    ("2", "Hint: par is out of reach"),
+    ("shift+backspace d e", "Par!"),
+  ] {
+    for key in keys.words() { tab.press(key) }
+
+    // The peal has ended by then, so Listen has its longest label.
+    wait(10s)
+    expect status(tab).starts_with(said)
+    for index, boxes in places(tab) {
+      expect (windows[index], boxes) == (windows[index], at_first[index])
+    }
+  }
+
+  expect tab.is_disabled("Hint")
 }
