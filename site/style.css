@@ -89,6 +89,11 @@ button svg { pointer-events: none; }
   h1 { font-size: 18px; }
 }
 
+/* Here the bar of controls can gain a row, and a scrollbar that came with it would move its buttons. */
+@media (460px <= width <= 620px) and (max-height: 639px) {
+  html { scrollbar-gutter: stable; }
+}
+
 @media (prefers-reduced-motion: reduce) {
   *, ::before, ::after { animation: none !important; transition: none !important; }
 }

@@ -90,7 +90,7 @@ test "a best on song 8's old machine doesn't carry over, and the hints reach par
   expect tally(tab) == ["0", "11", "11"]
   tab.visit("/#8")
   expect tally(tab) == ["0", "11", "–"]
-  while tab.is_visible("Hint") {
+  while tab.is_enabled("Hint") {
     tab.click("Hint")
     tab.click(css(".hinted"))
   }

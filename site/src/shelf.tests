@@ -36,7 +36,7 @@ test "a pinned puzzle is kept in the songbook with its best, apart from the twel
   tab.click(css(".shelf a"))
   expect tab.name_of(css(".wheel")) == drum and marks(tab, ".baton") == levers
 
-  while tab.is_visible("Hint") {
+  while tab.is_enabled("Hint") {
     tab.click("Hint")
     tab.click(css(".hinted"))
   }

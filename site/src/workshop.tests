@@ -26,7 +26,7 @@ test "a composed tune becomes a puzzle that a friend can open and solve" {
   expect marks(friend, "h2") == "50% / #1 für Ana?"
   expect marks(friend, ".bead") == "g C E G C′ G E"
   expect friend.count(css(".baton")) == 5 * 3
-  while friend.is_visible("Hint") {
+  while friend.is_enabled("Hint") {
     friend.click("Hint")
     friend.click(css(".hinted"))
   }

@@ -21,10 +21,16 @@ pub view Controls() {
         {wording.standing(session.game, session.par)}
       }
     </p>
+    // The buttons stand against the end of the bar, so one that comes and goes is before them.
+    if is_solved and navigation.song_number is some(number) and number < songs.size {
+      <a class="button primary" href="#{number + 1}">
+        "Next tune"<Icon name={icons.arrow_right}/>
+      </a>
+    }
     <div class="buttons">
-      if not session.is_at_par {
-        <button on.click={session.ask_for_hint()}><Icon name={icons.lightbulb}/>"Hint"</button>
-      }
+      <button disabled={session.is_at_par} on.click={session.ask_for_hint()}>
+        <Icon name={icons.lightbulb}/>"Hint"
+      </button>
       <button class.primary={needs_undo} disabled={is_fresh} on.click={session.undo()}>
         <Icon name={icons.undo_2}/>"Undo"
       </button>
@@ -35,11 +41,6 @@ pub view Controls() {
         <button on.click={await navigation.copy_link()}>
           <Icon name={icons.link}/>"Copy link"
         </button>
-      }
-      if is_solved and navigation.song_number is some(number) and number < songs.size {
-        <a class="button primary" href="#{number + 1}">
-          "Next tune"<Icon name={icons.arrow_right}/>
-        </a>
       }
     </div>
   </footer>

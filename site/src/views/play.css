@@ -15,7 +15,8 @@ hgroup { flex: 1; min-width: 0; }
 h2 { margin: 0; font: 400 min(26px, 2.6vw) / 1.2 var(--font-heading); overflow: hidden; text-overflow: ellipsis; white-space: nowrap; }
 hgroup p { margin: 0; color: var(--faint); }
 
-.listen { flex: none; min-width: 7.5em; }
+/* Its width doesn't follow its label, which could wrap the tip and so move all that's below. */
+.listen { flex: none; width: 7.5em; padding-inline: 0; }
 
 .tally { display: flex; gap: 20px; margin: 0; text-align: center; }
 dt { color: var(--faint); font-size: 11px; letter-spacing: 0.1em; text-transform: uppercase; }
@@ -45,7 +46,7 @@ dd { margin: 0; color: var(--brass); font: 700 24px / 1.1 var(--font-sans); }
 
   /* These move into the empty sky on each side of the drum. */
   .listen, .tally { position: absolute; top: calc(100% + 12px); flex-direction: column; }
-  .listen { left: 0; gap: 2px; width: 56px; min-width: 0; height: 62px; padding: 0; font-size: 12px; line-height: 1.1; white-space: normal; }
+  .listen { left: 0; gap: 2px; width: 56px; height: 62px; padding: 0; font-size: 12px; line-height: 1.1; white-space: normal; }
   .tally { right: 0; gap: 8px; }
   dt { font-size: 10px; }
   dd { font-size: 21px; }
