@@ -61,6 +61,29 @@ class ContrastTest(chromium.PageTest):
                 for these, those in itertools.combinations([looks[:3], [looks[3]], looks[4:24], [wrong]], 2):
                     self.assertGreater(min(difference(a, b) for a in these for b in those), PLAINLY)
 
+    def test_through_a_game_notes_look_alike_just_when_they_stand_alike(self):
+        # A note has (r)ung, is (n)ext, is to (c)ome, or is the first (w)rong one or a (l)ater one.
+        game = [
+            ([], "nccccc|"),
+            (["Strike C, 2 notches"], "rrrncc|"),
+            (["Strike G, 1 notch"], "rrrwcc|"),
+            (["Undo", "Strike F, 5 notches"], "rrrrwl|"),
+            (["Undo", "Strike F, 1 notch", "Strike G, 1 notch"], "rrrrrn|"),
+            (["Strike A, 2 notches"], "rrrrrrW"),  # W is a wrong note after the end.
+            (["Start over"], "nccccc|"),
+        ]
+        for scheme, window in itertools.product(["light", "dark"], [(1280, 800), (360, 640)]):
+            with self.subTest(scheme=scheme, window=window):
+                tab = self.open_forced("#C2D2E2F2G2A2/DE...ggg/C2F1F5G1A1A2/", scheme, *window)
+                seen = []
+                for labels, standings in game:
+                    seen += zip(standings, self.looks_after(tab, *labels), strict=True)
+                for (a, first), (b, second) in itertools.combinations(seen, 2):
+                    if a == b:
+                        self.assertLess(difference(first, second), PLAINLY, a)
+                    elif {a, b} <= set("rncw") or {a, b} in [set("wl"), set("W|")]:
+                        self.assertGreater(difference(first, second), PLAINLY, a + b)
+
 
 if __name__ == "__main__":
     unittest.main()
