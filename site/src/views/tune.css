@@ -99,3 +99,20 @@ small {
 
   #song-tune small { font-size: 10px; line-height: 12px; }
 }
+
+/* Forced colors take away the fills and the glow, so these go by shape and the system's own colors. */
+@media (forced-colors: active) {
+  .bead { forced-color-adjust: none; border-color: CanvasText; background: Canvas; color: CanvasText; }
+  .rung:not(.wrong) .bead { background: CanvasText; color: Canvas; }
+  [aria-current] .bead { border-color: Highlight; color: CanvasText; box-shadow: 0 0 0 4px Highlight; }
+
+  .wrong:not(.wrong ~ *) :is(.bead, .double-bar) {
+    forced-color-adjust: none;
+    width: var(--bead);
+    border: 2px solid CanvasText;
+    border-radius: 0;
+    background: Mark;
+    color: MarkText;
+    opacity: 1;
+  }
+}
