@@ -65,7 +65,8 @@ test "every note, notch and lever of it can be reached, and the report stays in 
     expect tab.attribute(css(part), "aria-pressed") == "true"
   }
 
-  // This brings up a notice too.
+  // Replacing a draft that has been changed brings up a notice too.
+  tab.type("Title", "Mine")
   click_all(tab, [css(".opening button"), "Notch 32: B", "Leave the notch bare"])
   expect report(tab) == "Par 9, in 4 ways."
   for part in ["Notch 32: bare", "Leave the notch bare"] { check_report_beside(tab, part) }
