@@ -1,6 +1,6 @@
 import test_tabs { BoundingBox, BrowserTab, css, open_tab, wait }
 import ./bell { Bell }
-import ./player { Ear, marks, status, strike, tally }
+import ./player { Ear, click_all, marks, status, strike, tally }
 import ./speaker { Speaker }
 
 with test_tabs, Speaker = Ear {}
@@ -164,6 +164,21 @@ test "a hint counts down the strikes to undo, then points at a lever until one i
   expect status(tab) == "Hint: strike E +8." and marks(tab, ".hinted .turn") == "+8"
   strike(tab, "E3")
   expect status(tab) == "4 of 6 notes. The next is D." and marks(tab, ".hinted .turn") == ""
+}
+
+test "the low bells are named as low, and a link that's rung in one strike has no Next tune" {
+  tab = open_tab("/#g2c2a2/cab/g2g3a1/Ends")
+  expect status(tab) == "The tune begins on low G. Strike one of its levers."
+  strike(tab, "a1")
+  expect status(tab) == "Note 1 should be low G, but low A rang. Undo that strike."
+  tab.click("Undo")
+  strike(tab, "g3")
+  expect status(tab) == "The tune was over, but the drum rang on with low B. Undo that strike."
+  click_all(tab, ["Undo", "Hint"])
+  expect status(tab) == "Hint: strike low G +2."
+  strike(tab, "g2")
+  expect status(tab) == "Par! Nobody can ring it in fewer than 1 strike."
+  expect tab.is_visible("Copy link") and not tab.is_visible("Next tune")
 }
 
 test "a dead end is announced" {

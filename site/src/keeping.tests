@@ -112,3 +112,29 @@ test "nothing can be kept or changed while the drum is being pinned" {
   expect tab.is_disabled("Keep this machine") and tab.is_disabled("Add a notch")
   tab.click("Close")
 }
+
+test "keeping the puzzle that's being played leaves its game, unless the title has changed" {
+  tab = copy_of_song_1()
+  tab.click("Keep this machine")
+  strike(tab, "E3")
+  click_all(tab, ["Workshop", "Keep this machine"])
+  expect tally(tab)[0] == "1" and status(tab) == "3 of 6 notes. The next is E."
+  tab.click("Workshop")
+  tab.type("Title", "  Buns  ")
+  tab.click("Keep this machine")
+  expect marks(tab, "h2") == "Buns" and tab.address().ends_with("/Buns") and tally(tab)[0] == "0"
+  expect listed(tab) == ["Buns", "6 notes, par 2"]
+}
+
+test "each level has its own number of notches and levers, and its own longest turn" {
+  set_time_limit(120s)
+  (level, notches, levers, longest) =
+    each(("Gentle", 12, 6, 5), ("Tricky", 18, 6, 7), ("Fiendish", 24, 9, 9))
+  tab = copy_of_song_1()
+  tab.type("Machine", level)
+  tab.click("Pin the drum")
+  wait(1s)
+  expect tab.count(css(".wheel :is(.pin, .bare)")) == notches
+  turns = tab.texts(css(".baton .turn")).filter_map(turn => turn.to_int())
+  expect turns.size == levers and turns.all(turn => turn <= longest)
+}

@@ -2,7 +2,7 @@
 import test_tabs { css, open_tab, wait }
 import ./player {
   Ear, choose_notch, choose_note, click_all, copy_of_song_1, drafted_drum, drafted_levers,
-  drafted_tune, heard, marked, marks, open_bench, report, status, strike, tally,
+  drafted_tune, heard, marked, marks, offers, open_bench, report, status, strike, tally,
 }
 import ./speaker { Speaker }
 
@@ -256,4 +256,45 @@ test "a second Start from leaves the first one's offer the rest of its ten secon
   expect tab.count(css(".toast")) == 1
   wait(1s)
   expect tab.count(css(".toast")) == 0
+}
+
+test "folding the machine's controls away lets go of a notch or a lever, but not a note" {
+  tab = copy_of_song_1()
+  tab.click(each("Notch 3: C", "Lever E +3"))
+  expect tab.count(css("[role=toolbar] [aria-pressed=true]")) == 1
+  click_all(tab, ["Make the machine by hand", "Make the machine by hand"])
+  expect tab.count(css("[role=toolbar] [aria-pressed=true]")) == 0
+  choose_note(tab, 2)
+  click_all(tab, ["Make the machine by hand", "Change the note to G"])
+  expect drafted_tune(tab) == "E2 G2 C4 E2 D2 C4"
+  expect report(tab) == "No solution: 0 of 6 notes can be rung."
+}
+
+test "Clear's offer brings back just the tune, and offers what that replaced" {
+  tab = copy_of_song_1()
+  tab.click("Clear")
+  expect offers(tab) == ["The tune was cleared."]
+  click_all(tab, ["Add G", "Add a notch"])
+  tab.type("Title", "Mine")
+  tab.click("Bring it back")
+  expect drafted_tune(tab) == "E2 D2 C4 E2 D2 C4" and drafted_drum(tab) == "D.C......"
+  expect tab.value("Title") == "Mine" and offers(tab) == ["The tune was replaced."]
+  tab.click("Bring it back")
+  expect drafted_tune(tab) == "G2" and offers(tab) == ["The tune was replaced."]
+}
+
+test "a damaged tune and machine start afresh, and the title is kept" {
+  tab = open_tab("/")
+  tab.store(:local, "carillon-draft", `"C2H2"`)
+  tab.store(:local, "carillon-machine", `"DC/C1C1"`)
+  tab.store(:local, "carillon-title", `"Mine"`)
+  tab.reload()
+  click_all(tab, ["Workshop", "Make the machine by hand"])
+  expect drafted_tune(tab) == "" and tab.value("Title") == "Mine"
+  expect drafted_drum(tab) == "............" and drafted_levers(tab) == ""
+  click_all(tab, ["Add E", "Add a lever to E"])
+  tab.reload()
+  click_all(tab, ["Workshop", "Make the machine by hand"])
+  expect drafted_tune(tab) == "E2"
+  expect drafted_drum(tab) == "............" and drafted_levers(tab) == "E1"
 }

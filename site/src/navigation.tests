@@ -160,3 +160,19 @@ test "a link that has lost only its title, or some of it, still opens" {
   expect marks(tab, "h2") == title and tally(tab) == ["0", "2", "–"]
   expect marks(tab, ".toast") == ""
 }
+
+test "song 1 is the same puzzle with spaces and its levers in another order, and there's no 13" {
+  tab = open_tab("/#E2D2C4%20E2D2C4/D.C.%20..../E8%20E3%20D4%20D1%20C2%20C1/Mine")
+  strike(tab, "E8 E3")
+  expect marks(tab, "h2") == "Mine" and tally(tab) == ["2", "2", "2"]
+  tab.click("Copy link")
+  expect tab.is_visible("Copied. The link holds the whole puzzle.")
+  tab.click("Songbook")
+  expect tab.is_visible("1 of 12 rung at par") and not tab.is_visible("Your puzzles")
+  tab.click("Close")
+  tab.visit("/#13")
+  expect tab.is_visible(
+    "That link has no tune that can be played, so here's one from the songbook."
+  )
+  expect marks(tab, "h2") == "2. Three Blind Mice" and tab.address() == "/#2"
+}

@@ -39,6 +39,11 @@ pub fn drafted_tune(tab: BrowserTab) -> Text {
 
 pub fn report(tab: BrowserTab) -> Text { marks(tab, ".report [role=status]") }
 
+// What each offer says, from the newest.
+pub fn offers(tab: BrowserTab) -> List<Text> {
+  tab.texts(css(".toast")).map(toast => Text(toast.cut_text(" Bring it back").0))
+}
+
 // The number of the note that the report marks.
 pub fn marked(tab: BrowserTab) -> Int? {
   if tab.count(css(".marked")) == 0 { return none }
