@@ -4,12 +4,12 @@ import storage
 import widgets/toasts
 import ./bell { Bell }
 import ./draft {
-  Draft, MachineChange, NoteChange, TuneChange, bare_machine, changed_tune, machine_of,
+  Draft, Machine, MachineChange, NoteChange, TuneChange, bare_machine, changed_tune, machine_of,
   parse_machine, write_machine,
 }
 import ./drum { Lever }
 import ./links
-import ./notation { most_notes }
+import ./notation
 import ./par { best_solution }
 import ./pinsmith { Level, Pinsmith, rounds_for_a_draft }
 import ./puzzle { Length, Note, Puzzle }
@@ -27,13 +27,13 @@ const drafts = 6
 pub type Choice = note(place: Size) | notch(index: Size) | lever(Lever)
 
 live saved_tune = storage.slot("carillon-draft", "", on.outside_change: let_go())
-pub live tune = notation.parse_tune(@saved_tune.value) else []
+pub live tune = read_tune(@saved_tune.value)
 
 live saved_title = storage.slot("carillon-title", "")
 pub live title = @saved_title.value
 
 live saved_machine = storage.slot("carillon-machine", "", on.outside_change: let_go())
-pub live machine = parse_machine(@saved_machine.value) else bare_machine
+pub live machine = read_machine(@saved_machine.value)
 
 pub live drafted = Puzzle { tune: @tune, drum: @machine.drum, levers: @machine.levers }
 pub live report = if @tune.size < fewest_notes { none } else { some(report_on(@drafted)) }
@@ -78,107 +78,147 @@ pub fn let_go() { @chosen = none }
 pub fn set_title(text: Str) { @saved_title.set(text) }
 
 pub fn add_note(bell: Bell, length: Length) {
-  if change_tune(:add(Note { bell, length })).size < most_notes { ringing.ring(bell) }
+  stop_playback()
+  if save_tune_change(:add(Note { bell, length })) is not none { ringing.ring(bell) }
 }
 
-pub fn remove_note() { _ = change_tune(:remove_last) }
+pub fn remove_last_note() {
+  stop_playback()
+  _ = save_tune_change(:remove_last)
+}
 
 pub fn change_note(change: NoteChange) {
   place = @chosen_note else return
-  shown = copy @tune
-  if change_tune(:at(place, change)) != shown or change == :remove {
-    let_go()
-  } else if change is :set_bell(bell) {
-    ringing.ring(bell)
+  stop_playback()
+  _ = save_tune_change(:at(place, change)) else return let_go()
+  match change {
+    :set_bell(bell) => ringing.ring(bell)
+    :remove => let_go()
+    :set_length(_) | :put_before(_) => {}
   }
-}
-
-// Offers to bring back the tune that was there, which in turn offers to bring back this one.
-pub action replace_tune(notes: List<Note>) {
-  overlap if running
-
-  var wanted = notes
-  loop {
-    notice = if wanted.is_empty() { "The tune was cleared." } else { "The tune was replaced." }
-    let_go()
-    wanted = change_tune(:replace(wanted))
-    if wanted.is_empty() { return }
-    if not await toasts.show_with_button(notice, "Bring it back") { return }
-  }
-}
-
-// Offers to bring back the whole draft in the same way.
-pub action start_from(song: Song) {
-  overlap if running
-
-  copied =
-    machine_of(song.puzzle.drum, song.puzzle.levers) else panic("a song is within the limits")
-  wanted = Draft { tune: song.puzzle.tune, title: song.title, machine: copied }
-  var replaced = swap_draft(wanted)
-
-  // An offer that brought back nothing would be mistaken for an earlier one.
-  if replaced.is_same_as(wanted) { return }
-  while not replaced.is_blank() {
-    if not await toasts.show_with_button("The draft was replaced.", "Bring it back") { return }
-    replaced = swap_draft(replaced)
-  }
-}
-
-// Returns the newest saved draft, which may be another tab's.
-fn swap_draft(take wanted: Draft) -> Draft {
-  let_go()
-  written = @saved_machine.change(it => replace(edit it, write_machine(wanted.machine)))
-  Draft {
-    tune: change_tune(:replace(wanted.tune)),
-    title: @saved_title.change(it => replace(edit it, wanted.title)),
-    machine: parse_machine(written) else bare_machine,
-  }
-}
-
-// Changes the newest saved tune, which may be another tab's, and returns what that was.
-fn change_tune(change: TuneChange) -> List<Note> {
-  // An offer can be taken up after the workshop has closed, when it's the game's tune that plays.
-  if @is_open { session.hush() }
-  shown = copy @tune
-  @saved_tune.change(it => {
-    earlier = notation.parse_tune(it) else []
-
-    // In a tune that this tab has yet to see, the same place may be another note's.
-    if change is :at(_, _) and earlier != shown { return earlier }
-    if changed_tune(earlier, change) is some(notes) { it = notation.write_tune(notes) }
-    earlier
-  })
 }
 
 pub fn allows(change: MachineChange) -> Bool { @machine.changed(change) is not none }
 
-// Changes the newest saved machine, and chooses the part that was changed or added.
+// Chooses the part that was changed or added.
 pub fn change_machine(change: MachineChange) {
+  changed = save_machine_change(change) else return let_go()
+  match change {
+    :add_notch => @chosen = :notch(changed.later.drum.notches.size - 1)
+    :set_pin(index, _) | :put_notch_before(index) => @chosen = :notch(index)
+    :add_lever(_) => @chosen = changed.later.levers.last().map(lever => Choice.lever(lever))
+    :set_turn(lever, turn) => @chosen = :lever(Lever { ..lever, turn })
+    :remove_notch(_) | :remove_lever(_) => let_go()
+  }
+
+  if change is :set_pin(_, some(bell)) {
+    stop_playback()
+    ringing.ring(bell)
+  }
+}
+
+fn stop_playback() {
+  // An offer can be taken up after the workshop has closed, when it's the game's tune that plays.
+  if @is_open { session.hush() }
+}
+
+// What an offer holds, and can bring back.
+type Contents = tune(List<Note>) | draft(Draft)
+
+table notice_of_putting_in(contents: Contents) -> Str {
+  :tune([]) => "The tune was cleared."
+  :tune(_)  => "The tune was replaced."
+  :draft(_) => "The draft was replaced."
+}
+
+fn Contents.is_blank(self) -> Bool {
+  match self {
+    :tune(notes) => notes.is_empty()
+    :draft(whole) => whole.is_blank()
+  }
+}
+
+pub fn clear_tune() { replace_with_offer(:tune([])) }
+
+pub fn start_from(song: Song) {
+  copied =
+    machine_of(song.puzzle.drum, song.puzzle.levers) else panic("a song is within the limits")
+  replace_with_offer(:draft(Draft { tune: song.puzzle.tune, title: song.title, machine: copied }))
+}
+
+// Offers to bring back what was there. Taking up that offer makes another, and so on.
+action replace_with_offer(wanted: Contents) {
+  overlap if running
+
+  var put_in = wanted, taken_out = swap(wanted)
+
+  // An offer that brought back nothing would be mistaken for an earlier one.
+  if wanted is :draft(copied) and taken_out is :draft(own) and own.is_same_as(copied) { return }
+  while not taken_out.is_blank() {
+    if not await toasts.show_with_button(notice_of_putting_in(put_in), "Bring it back") { return }
+    put_in = taken_out
+    taken_out = swap(put_in)
+  }
+}
+
+fn swap(wanted: Contents) -> Contents {
+  let_go()
+  stop_playback()
+  match wanted {
+    :tune(notes) => :tune(swap_tune(notes))
+    :draft(whole) => :draft(swap_draft(whole))
+  }
+}
+
+// `earlier` is what was saved when a change was made, which may have been another tab's work.
+data Changed<T> { earlier: T, later: T }
+
+// Returns none if the change was dropped.
+fn save_tune_change(change: TuneChange) -> Changed<List<Note>>? {
+  shown = copy @tune
+  @saved_tune.change(it => {
+    earlier = read_tune(it)
+
+    // In a tune that this tab has yet to see, the same place may be another note's.
+    if earlier != shown and change is :at(_, _) { return none }
+    later = try changed_tune(earlier, change)
+    it = notation.write_tune(later)
+    some(Changed { earlier, later })
+  })
+}
+
+// Returns none if the change was dropped.
+fn save_machine_change(change: MachineChange) -> Changed<Machine>? {
   shown = copy @machine
-  changed = @saved_machine.change(it => {
-    earlier = parse_machine(it) else bare_machine
+  @saved_machine.change(it => {
+    earlier = read_machine(it)
 
     // On a machine that this tab has yet to see, only adding a part is sure to do what was meant.
     if earlier != shown and change is not (:add_notch | :add_lever(_)) { return none }
     later = try earlier.changed(change)
     it = write_machine(later)
-    some(later)
+    some(Changed { earlier, later })
   })
+}
 
-  later = changed else return let_go()
-  @chosen = match change {
-    :add_notch => some(:notch(later.drum.notches.size - 1))
-    :set_pin(index, _) | :put_notch_before(index) => some(:notch(index))
-    :add_lever(_) => later.levers.last().map(lever => Choice.lever(lever))
-    :set_turn(lever, turn) => some(:lever(Lever { ..lever, turn }))
-    :remove_notch(_) | :remove_lever(_) => none
-  }
+// Returns the tune that was saved until now.
+fn swap_tune(notes: [Note]) -> List<Note> {
+  save_tune_change(:replace(notes))?.earlier else panic("a song's or a draft's tune fits")
+}
 
-  if change is :set_pin(_, some(bell)) {
-    session.hush()
-    ringing.ring(bell)
+// Returns the draft that was saved until now.
+fn swap_draft(take wanted: Draft) -> Draft {
+  written = @saved_machine.change(it => replace(edit it, write_machine(wanted.machine)))
+  Draft {
+    tune: swap_tune(wanted.tune),
+    title: @saved_title.change(it => replace(edit it, wanted.title)),
+    machine: read_machine(written),
   }
 }
+
+// A part that's missing or damaged starts afresh.
+fn read_tune(saved: Str) -> List<Note> { notation.parse_tune(saved) else [] }
+fn read_machine(saved: Str) -> Machine { parse_machine(saved) else bare_machine }
 
 // Opens the puzzle when it's ready. The work is done in batches, so that the page stays alive.
 pub action pin_drum(level: Level) {

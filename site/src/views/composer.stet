@@ -145,11 +145,11 @@ view Tools() {
     </button>
     <button
       disabled={is_empty or workshop.chosen_note is not none}
-      on.click={workshop.remove_note()}
+      on.click={workshop.remove_last_note()}
     >
       "Remove a note"
     </button>
-    <button disabled={is_empty} on.click={workshop.replace_tune([])}>"Clear"</button>
+    <button disabled={is_empty} on.click={workshop.clear_tune()}>"Clear"</button>
   </div>
 }
 
