@@ -19,7 +19,8 @@ import ./views/keyboard
 import ./views/mute { MuteButton }
 import ./views/play { Play }
 import ./views/town { Town }
-import ./workshop
+import ./workshop/finishing
+import ./workshop/workshop
 import ./keys
 
 with Speaker = WebAudio {}
@@ -42,7 +43,7 @@ claim never uses Speaker except [ringing.ring, ringing.sound, Speaker.silence]
 claim never uses Speaker.silence except [ringing.obey_mute]
 
 // Only the workshop adds to the player's puzzles, and only their list removes one.
-claim never uses shelf.add except [workshop.pin_drum, workshop.keep_machine]
+claim never uses shelf.add except [finishing.pin_drum, finishing.keep_machine]
 claim never uses shelf.remove except [contents.Shelf]
 
 var shows_songbook = false

@@ -4,6 +4,9 @@ import ./drum { Drum, Lever, Turn, longest_turn }
 import ./notation { fits_keyboard, most_notches, most_notes }
 import ./puzzle { Length, Note }
 
+// A shorter tune can be drafted, but not made into a puzzle.
+pub const fewest_notes = 6
+
 pub data Draft { tune: List<Note>, title: Text, machine: Machine }
 
 pub type Machine { pub readonly drum: Drum, pub readonly levers: List<Lever> }

@@ -1,23 +1,25 @@
 // The draft's drum, unrolled so that any notch can be chosen and changed.
 import icons { Icon }
 import ../bell { Bell }
-import ../workshop
+import ../workshop/choice
+import ../workshop/editing
+import ../workshop/saved_draft
 import ./rack { Rack }
 import ./wheel { Wheel }
 
 pub view Barrel() {
-  notches = workshop.machine.drum.notches
+  notches = saved_draft.machine.drum.notches
 
   <div class="barrel">
     <div class="end-view" aria-hidden="true">
-      <Wheel drum={workshop.machine.drum} passed={0} previewed_turn={0}/>
+      <Wheel drum={saved_draft.machine.drum} passed={0} previewed_turn={0}/>
     </div>
     <section class="part" aria-label="The drum">
       <header>
         <hgroup><h4>"The drum"</h4><p>"Notch 1 passes the reader first."</p></hgroup>
         <button
-          disabled={not workshop.allows(:add_notch)}
-          on.click={workshop.change_machine(:add_notch)}
+          disabled={not editing.allows(:add_notch)}
+          on.click={editing.change_machine(:add_notch)}
         >
           <Icon name={icons.plus}/>"Add a notch"
         </button>
@@ -34,11 +36,11 @@ pub view Barrel() {
 view NotchButton(index: Size, pin: Bell?) {
   <button
     class="plain notch"
-    tabindex={if index == (workshop.chosen_notch else 0) { 0 } else { -1 }}
+    tabindex={if index == (choice.notch else 0) { 0 } else { -1 }}
     aria-label="Notch {index + 1}: {pin?.spoken else "bare"}"
-    aria-pressed={workshop.chosen_notch == index}
+    aria-pressed={choice.notch == index}
     on.click={
-      workshop.choose(:notch(index))
+      choice.toggle(:notch(index))
       Window.scroll_into_view("pins")
     }
   >
@@ -69,24 +71,20 @@ view PinButton(pin: Bell?, label: Str) {
     class="plain"
     title={label}
     aria-label={label}
-    aria-pressed={
-      workshop.chosen_notch is some(index) and workshop.machine.drum.notches[index] == pin
-    }
-    disabled={workshop.chosen_notch is none}
-    on.click={
-      if workshop.chosen_notch is some(index) { workshop.change_machine(:set_pin(index, pin)) }
-    }
+    aria-pressed={choice.notch is some(index) and saved_draft.machine.drum.notches[index] == pin}
+    disabled={choice.notch is none}
+    on.click={if choice.notch is some(index) { editing.change_machine(:set_pin(index, pin)) }}
   >
     <Pin pin={pin}/>
   </button>
 }
 
 view NotchTools() {
-  chosen = workshop.chosen_notch
+  chosen = choice.notch
 
   fn remove() {
-    index = workshop.chosen_notch else return
-    workshop.change_machine(:remove_notch(index))
+    index = choice.notch else return
+    editing.change_machine(:remove_notch(index))
     await rack.focus("notches", index)
   }
 
@@ -101,14 +99,14 @@ view NotchTools() {
     <div class="tools">
       <button
         aria-label="Insert a notch before it"
-        disabled={not (chosen is some(index) and workshop.allows(:put_notch_before(index)))}
-        on.click={if chosen is some(index) { workshop.change_machine(:put_notch_before(index)) }}
+        disabled={not (chosen is some(index) and editing.allows(:put_notch_before(index)))}
+        on.click={if chosen is some(index) { editing.change_machine(:put_notch_before(index)) }}
       >
         <Icon name={icons.between_vertical_start}/>"Insert before"
       </button>
       <button
         aria-label="Remove the notch"
-        disabled={not (chosen is some(index) and workshop.allows(:remove_notch(index)))}
+        disabled={not (chosen is some(index) and editing.allows(:remove_notch(index)))}
         on.click={await remove()}
       >
         <Icon name={icons.trash_2}/>"Remove"

@@ -1,13 +1,20 @@
 // The workshop's dialog, in which a tune is tapped out on the bells.
 import icons { Icon }
 import ../bell { Bell }
+import ../draft { fewest_notes }
 import ../links { longest_title, usual_title }
 import ../notation { most_notes }
 import ../pinsmith { Level }
 import ../puzzle { Length }
 import ../session
 import ../wording
-import ../workshop { fewest_notes }
+import ../workshop/choice
+import ../workshop/editing
+import ../workshop/finishing
+import ../workshop/offers
+import ../workshop/reporting
+import ../workshop/saved_draft
+import ../workshop/workshop
 import ./belfry { HangingBell }
 import ./bench { Bench }
 import ./mute { MuteButton }
@@ -24,12 +31,12 @@ pub view Composer() {
   <Panel title="Workshop" class="workshop" on.close={workshop.close()}>
     view tools() { <MuteButton/> }
     <div class="scroller">
-      <fieldset disabled={workshop.pin_drum.running} aria-label="Your draft">
+      <fieldset disabled={finishing.pin_drum.running} aria-label="Your draft">
         <div class="opening">
           <p>
             "Tap out a tune on the bells, and choose any note to change it. Then have the pinsmith pin a drum for it, or make the machine by hand."
           </p>
-          <button on.click={workshop.start_from(session.song)}>
+          <button on.click={offers.start_from(session.song)}>
             <Icon name={icons.copy_plus}/><span>"Start from {session.song.title}"</span>
           </button>
         </div>
@@ -37,12 +44,12 @@ pub view Composer() {
         <Tools/>
         <Draft/>
         <Order/>
-        if workshop.pin_drum.running {
+        if finishing.pin_drum.running {
           <progress
-            class.above-report={bench.shows_report}
+            class.above-report={reporting.is_shown}
             aria-label="Pinning the drum"
-            max={workshop.batches}
-            value={workshop.batches_done}
+            max={finishing.batches}
+            value={finishing.batches_done}
           ></progress>
         }
         <Bench/>
@@ -55,15 +62,15 @@ view Draft() {
   <div class="draft">
     <div class="caption">
       <small role="status">
-        if workshop.chosen_note is some(place) {
-          "Note {place + 1} of {workshop.tune.size}: pick its bell or its length above."
+        if choice.note is some(place) {
+          "Note {place + 1} of {saved_draft.tune.size}: pick its bell or its length above."
         } else {
-          {count_notes(workshop.tune.size)}
+          {count_notes(saved_draft.tune.size)}
         }
       </small>
       <NoteTools new_length={@new_length}/>
     </div>
-    if not workshop.tune.is_empty() { <Stave/> }
+    if not saved_draft.tune.is_empty() { <Stave/> }
   </div>
 }
 
@@ -76,7 +83,7 @@ fn count_notes(count: Size) -> Text {
 }
 
 view Bells() {
-  is_changing = workshop.chosen_note is not none
+  is_changing = choice.note is not none
 
   <div class="bells">
     for bell in Bell.all {
@@ -85,12 +92,12 @@ view Bells() {
         aria-label={
           if is_changing { "Change the note to {bell.spoken}" } else { "Add {bell.spoken}" }
         }
-        disabled={workshop.tune.size == most_notes and not is_changing}
+        disabled={saved_draft.tune.size == most_notes and not is_changing}
         on.press={
           if is_changing {
-            workshop.change_note(:set_bell(bell))
+            editing.change_note(:set_bell(bell))
           } else {
-            workshop.add_note(bell, @new_length)
+            editing.add_note(bell, @new_length)
           }
         }
       >
@@ -101,7 +108,7 @@ view Bells() {
 }
 
 view Lengths() {
-  chosen = workshop.chosen_note.map(place => workshop.tune[place])
+  chosen = choice.note.map(place => saved_draft.tune[place])
 
   <div class="lengths">
     <small>"Half beats"</small>
@@ -120,7 +127,7 @@ view Lengths() {
             if chosen is none {
               @new_length = length
             } else {
-              workshop.change_note(:set_length(length))
+              editing.change_note(:set_length(length))
             }
           }
         >
@@ -132,46 +139,43 @@ view Lengths() {
 }
 
 view Tools() {
-  is_empty = workshop.tune.is_empty()
+  is_empty = saved_draft.tune.is_empty()
 
   <div class="row">
     <Lengths/>
-    <button class="end" disabled={is_empty} on.click={session.toggle_recital(workshop.tune)}>
+    <button class="end" disabled={is_empty} on.click={session.toggle_recital(saved_draft.tune)}>
       if not session.is_performing {
         <Icon name={icons.play}/>"Play it"
       } else {
         <Icon name={icons.square}/>"Stop it"
       }
     </button>
-    <button
-      disabled={is_empty or workshop.chosen_note is not none}
-      on.click={workshop.remove_last_note()}
-    >
+    <button disabled={is_empty or choice.note is not none} on.click={editing.remove_last_note()}>
       "Remove a note"
     </button>
-    <button disabled={is_empty} on.click={workshop.clear_tune()}>"Clear"</button>
+    <button disabled={is_empty} on.click={offers.clear_tune()}>"Clear"</button>
   </div>
 }
 
 view Order() {
-  <form class="order" on.submit={workshop.pin_drum(@level)}>
+  <form class="order" on.submit={finishing.pin_drum(@level)}>
     <label>
       "Title"
       <input
         maxlength={longest_title}
         placeholder={usual_title}
-        value={workshop.title}
-        on.input={workshop.set_title(value)}
+        value={saved_draft.title}
+        on.input={saved_draft.set_title(value)}
         // Whoever is making a machine by hand doesn't mean to have another pinned.
-        on.keydown.enter={if bench.is_unfolded { event.prevent_default() }}
+        on.keydown.enter={if workshop.is_unfolded { event.prevent_default() }}
       />
     </label>
     <label>
       "Machine"
       <select value={edit @level}>
-        for choice in Level.all { <option value={choice.name}>{choice.label}</option> }
+        for option in Level.all { <option value={option.name}>{option.label}</option> }
       </select>
     </label>
-    <button class="primary" disabled={workshop.tune.size < fewest_notes}>"Pin the drum"</button>
+    <button class="primary" disabled={saved_draft.tune.size < fewest_notes}>"Pin the drum"</button>
   </form>
 }

@@ -3,7 +3,9 @@ import icons { Icon }
 import ../bell { Bell }
 import ../drum { Lever, longest_turn }
 import ../notation { most_levers_for_a_bell }
-import ../workshop
+import ../workshop/choice
+import ../workshop/editing
+import ../workshop/saved_draft
 import ./rack { Rack }
 
 pub view Levers() {
@@ -21,14 +23,14 @@ pub view Levers() {
 
 // A bell's levers, and then a socket for another if there's room.
 fn places_of(bell: Bell) -> List<Lever?> {
-  levers = workshop.drafted.levers_of(bell)
+  levers = saved_draft.puzzle.levers_of(bell)
   List.filled_by(min(levers.size + 1, most_levers_for_a_bell), row => levers.get(row))
 }
 
 fn press(bell: Bell, place: Lever?) {
   match place {
-    some(lever) => workshop.choose(:lever(lever))
-    none => workshop.change_machine(:add_lever(bell))
+    some(lever) => choice.toggle(:lever(lever))
+    none => editing.change_machine(:add_lever(bell))
   }
 
   Window.scroll_into_view("turns")
@@ -38,14 +40,14 @@ view Column(bell: Bell) {
   <div class="column" style.--bell={bell.color}>
     <span class="cap" aria-hidden="true">{bell.mark}</span>
     for row, place in places_of(bell) key row {
-      is_chosen = place is not none and place == workshop.chosen_lever
+      is_chosen = place is not none and place == choice.lever
       is_first = bell == Bell.all[0] and row == 0
 
       // A socket and its lever are one button, which so keeps the focus as a lever is added.
       <button
         class="plain"
         class.lever={place is not none}
-        tabindex={if is_chosen or (is_first and workshop.chosen_lever is none) { 0 } else { -1 }}
+        tabindex={if is_chosen or (is_first and choice.lever is none) { 0 } else { -1 }}
         aria-label={
           if place is some(lever) {
             "Lever {bell.spoken} +{lever.turn}"
@@ -63,15 +65,15 @@ view Column(bell: Bell) {
 }
 
 view Turns() {
-  chosen = workshop.chosen_lever
+  chosen = choice.lever
 
   <div id="turns" class="turns" role="group" aria-label="The chosen lever's turn">
     for turn in 1..=longest_turn {
       <button
         aria-label="Turn {turn.with_noun("notch", "notches")}"
         aria-pressed={chosen?.turn == turn}
-        disabled={not (chosen is some(lever) and workshop.allows(:set_turn(lever, turn)))}
-        on.click={if chosen is some(lever) { workshop.change_machine(:set_turn(lever, turn)) }}
+        disabled={not (chosen is some(lever) and editing.allows(:set_turn(lever, turn)))}
+        on.click={if chosen is some(lever) { editing.change_machine(:set_turn(lever, turn)) }}
       >
         "+{turn}"
       </button>
@@ -81,15 +83,15 @@ view Turns() {
 
 view LeverTools() {
   fn remove() {
-    lever = workshop.chosen_lever else return
+    lever = choice.lever else return
     index = Bell.all.flat_map(places_of).find(lever) else return
-    workshop.change_machine(:remove_lever(lever))
+    editing.change_machine(:remove_lever(lever))
     await rack.focus("levers", index)
   }
 
   <div class="caption">
     <small>
-      if workshop.chosen_lever is some(lever) {
+      if choice.lever is some(lever) {
         "Lever {lever.bell.spoken} +{lever.turn}: pick its turn above."
       } else {
         "Add a lever, or choose one."
@@ -98,7 +100,7 @@ view LeverTools() {
     <div class="tools">
       <button
         aria-label="Remove the lever"
-        disabled={workshop.chosen_lever is none}
+        disabled={choice.lever is none}
         on.click={await remove()}
       >
         <Icon name={icons.trash_2}/>"Remove"

@@ -4,24 +4,26 @@ import ../notation { most_notes }
 import ../puzzle { Length, Note }
 import ../ringing
 import ../wording
-import ../workshop
-import ./bench
+import ../workshop/choice
+import ../workshop/editing
+import ../workshop/reporting
+import ../workshop/saved_draft
 import ./rack { Rack }
 
 pub view Stave() {
-  pitches = workshop.tune.map(note => note.bell.semitones)
+  pitches = saved_draft.tune.map(note => note.bell.semitones)
   lowest = pitches.min() else 0
   span = max(7, (pitches.max() else 0) - lowest)
 
   <Rack id="notes" class="stave" aria-label="Notes">
-    for place, note in workshop.tune key place {
+    for place, note in saved_draft.tune key place {
       <NoteButton place={place} note={note} height={F64(note.bell.semitones - lowest) / F64(span)}/>
     }
   </Rack>
 }
 
 view NoteButton(place: Size, note: Note, height: F64) {
-  is_marked = bench.shows_report and workshop.report == :unsolvable(place)
+  is_marked = reporting.marks_note(place)
   remark = if is_marked { ", where your machine stops short" } else { "" }
 
   <button
@@ -30,11 +32,11 @@ view NoteButton(place: Size, note: Note, height: F64) {
     style.--bell={note.bell.color}
     style.--height={height}
     style.--length={note.length}
-    tabindex={if place == (workshop.chosen_note else 0) { 0 } else { -1 }}
+    tabindex={if place == (choice.note else 0) { 0 } else { -1 }}
     aria-label="Note {place + 1}: {note.bell.spoken}, {wording.length_name(note.length)}{remark}"
-    aria-pressed={workshop.chosen_note == place}
+    aria-pressed={choice.note == place}
     aria-current={if ringing.recital_place == place { "step" }}
-    on.click={workshop.choose(:note(place))}
+    on.click={choice.toggle(:note(place))}
   >
     <span class="bead">{note.bell.mark}</span>
     <span class="length">{note.length}</span>
@@ -42,25 +44,25 @@ view NoteButton(place: Size, note: Note, height: F64) {
 }
 
 pub view NoteTools(new_length: Length) {
-  chosen = workshop.chosen_note
+  chosen = choice.note
 
   fn leave() {
-    place = workshop.chosen_note else return
-    workshop.let_go()
+    place = choice.note else return
+    choice.clear()
     await rack.focus("notes", place)
   }
 
   fn remove() {
-    place = workshop.chosen_note else return
-    workshop.change_note(:remove)
+    place = choice.note else return
+    editing.change_note(:remove)
     await rack.focus("notes", place)
   }
 
   <div class="tools" role="group" aria-label="The chosen note">
     <button
       aria-label="Insert a note before it"
-      disabled={chosen is none or workshop.tune.size == most_notes}
-      on.click={workshop.change_note(:put_before(new_length))}
+      disabled={chosen is none or saved_draft.tune.size == most_notes}
+      on.click={editing.change_note(:put_before(new_length))}
     >
       <Icon name={icons.between_vertical_start}/>"Insert before"
     </button>

@@ -1,6 +1,6 @@
 import test_tabs { BrowserTab, css, open_tab, wait }
-import ./player { Ear, heard, marks, status, strike }
-import ./speaker { Speaker }
+import ../player { Ear, heard, marks, status, strike }
+import ../speaker { Speaker }
 
 with test_tabs, Speaker = Ear {}
 
