@@ -1,6 +1,6 @@
 import test_tabs { BoundingBox, BrowserTab, css, open_tab, wait }
 import ./bell { Bell }
-import ./player { Ear, click_all, marks, status, strike, tally }
+import ./helpers/player { Ear, click_all, marks, status, strike, tally }
 import ./speaker { Speaker }
 
 with test_tabs, Speaker = Ear {}

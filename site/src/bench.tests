@@ -1,29 +1,18 @@
 // The workshop has to work by touch on a small phone, and by keyboard alone.
-import test_tabs { BoundingBox, BrowserTab, css, open_blank_tab, open_tab, wait }
-import ./player {
-  Ear, choose_note, click_all, drafted_drum, drafted_levers, drafted_tune, heard, marks, open_bench,
-  report, strike, tally,
-}
-import ./samples { longest_peal }
+import test_tabs { BrowserTab, css, open_tab, wait }
+import ./helpers/drafts { drafted_drum, drafted_levers, drafted_tune, open_bench, report }
+import ./helpers/player { Ear, click_all, heard, press_all, strike, tally }
+import ./helpers/samples { longest_peal }
+import ./helpers/screens { is_inside, open_device, open_phone, window_box }
 import ./speaker { Speaker }
 
 with test_tabs, Speaker = Ear {}
 
 fn start_from_longest_peal(width: Int, height: Int, has_touch: Bool) -> BrowserTab {
-  tab = open_blank_tab()
-  if has_touch { tab.add_touch_screen() }
+  tab = open_device(longest_peal, has_touch, size: (width, height))
   tab.set_reduced_motion(true)
-  tab.resize(width, height)
-  tab.visit(longest_peal)
   click_all(tab, ["Workshop", css(".opening button"), "Make the machine by hand"])
   tab
-}
-
-fn is_inside(inner: BoundingBox, outer: BoundingBox) -> Bool {
-  inner.x >= outer.x - 0.5
-    and inner.y >= outer.y - 0.5
-    and inner.x + inner.width <= outer.x + outer.width + 0.5
-    and inner.y + inner.height <= outer.y + outer.height + 0.5
 }
 
 // The report and `part` have to be in view together, and nothing may cover the report.
@@ -41,7 +30,7 @@ test "the largest draft fits from side to side, with controls that a finger can 
   expect tab.count(css(".lever")) == 33
   for (width, height) in [(360, 640), (600, 640), (601, 700), (761, 761), (861, 861), (1280, 720)] {
     tab.resize(width, height)
-    window = BoundingBox { x: 0.0, y: 0.0, width: F64(width), height: F64(height) }
+    window = window_box(width, height)
     dialog = tab.bounding_box(css("dialog"))
     expect is_inside(dialog, window) and is_inside(tab.bounding_box(css(".scroller")), dialog)
     expect not tab.overflows_horizontally(css("html, dialog, .scroller"))
@@ -101,7 +90,7 @@ test "a puzzle can be made and kept by keyboard alone" {
   for label in ["Workshop", "Start from Hot Cross Buns"] { press_by_keys(tab, label) }
 
   reach_by_keys(tab, "Note 1: E, 2 half beats")
-  for key in ["right", "right", "right", "enter"] { tab.press(key) }
+  press_all(tab, ["right", "right", "right", "enter"])
   for label in [
     "Insert a note before it",
     "Change the note to G",
@@ -113,10 +102,10 @@ test "a puzzle can be made and kept by keyboard alone" {
   }
 
   reach_by_keys(tab, "Notch 1: D")
-  for key in ["end", "enter"] { tab.press(key) }
+  press_all(tab, ["end", "enter"])
   press_by_keys(tab, "Remove the notch")
   reach_by_keys(tab, "Add a lever to low G")
-  for key in ["end", "left", "left", "left", "enter"] { tab.press(key) }
+  press_all(tab, ["end", "left", "left", "left", "enter"])
   press_by_keys(tab, "Turn 4 notches")
   expect drafted_tune(tab) == "E2 D2 C4 G6 E2 D2 C4" and drafted_drum(tab) == "D.C...."
   expect drafted_levers(tab) == "C1 C2 D1 D4 E3 E8 G4"
@@ -164,10 +153,7 @@ test "the report doesn't hide the pinsmith's progress on a small phone" {
 
 test "nothing covers Pin the drum on a small phone, for someone who has only tapped out a tune" {
   set_time_limit(120s)
-  tab = open_blank_tab()
-  if each(false, true) { tab.add_touch_screen() }
-  tab.resize(360, 640)
-  tab.visit("/")
+  tab = open_phone("/", has_touch: each(false, true))
   click_all(tab, ["Workshop", "Add E", "Add D", "Add C", "Add E", "Add D", "Add C"])
   expect tab.count(css(".report, .marked")) == 0
   expect is_inside(tab.bounding_box("Pin the drum"), tab.bounding_box(css(".scroller")))

@@ -1,6 +1,8 @@
 // Makes generated changes to the workshop's tune, and checks that no notes go missing.
 import test_tabs { BrowserTab, css, open_tab }
-import ./player { Ear, marks }
+import ./helpers/drafts { SavedPart, save_elsewhere, saved_part }
+import ./helpers/player { Ear, marks }
+import ./helpers/samples { even_tune }
 import ./speaker { Speaker }
 
 with test_tabs, Speaker = Ear {}
@@ -18,8 +20,6 @@ data Sitting {
   is_copied: Bool = false,
   offered: List<Offer> = [],
 }
-
-fn saved_form(tune: Str) -> Text { "\"{tune.bytes.map(letter => "{Char(letter)}2").join("")}\"" }
 
 fn Sitting.make(edit self, change: Change) {
   match change {
@@ -46,18 +46,17 @@ fn Sitting.make(edit self, change: Change) {
       @replace(chosen)
     }
     :add_in_another_tab => {
-      // This tab doesn't hear of it, so it goes on showing the old tune.
       @tune += "A"
-      @tab.store(:local, "carillon-draft", saved_form(@tune), is_heard: false)
+      save_elsewhere(@tab, :tune, even_tune(@tune), is_heard: false)
       return
     }
     else => return
   }
 
   expect marks(@tab, ".draft .bead").replace(" ", "") == @tune
-  expect @tab.stored(:local, "carillon-draft") == saved_form(@tune)
+  expect saved_part(@tab, :tune) == even_tune(@tune)
   expect @tab.value("Title") == if @is_copied { "Scale" } else { "" }
-  expect (@tab.stored(:local, "carillon-machine") == `"DE/C2"`) == @is_copied
+  expect (saved_part(@tab, :machine) == "DE/C2") == @is_copied
   expect @tab.count(css(".toast")) == @offered.size
 }
 
@@ -93,24 +92,24 @@ test "Start from makes an offer just when it changes the newest draft, apart fro
   tab = open_tab("/#C2D2E2/DE/D1C2C3/Scale")
   tab.click("Workshop")
   tab.click("Start from Scale")
-  (key, saved, is_lost) = each(
-    ("machine", "DE/D1C2C3", false),
-    ("machine", "DE/C2C3D1", false),
-    ("machine", "DE/C3D1C2", false),
-    ("machine", "DE/D1C2", true),
-    ("machine", "DE/D1C2C3E1", true),
-    ("machine", "DE/D1C2C4", true),
-    ("machine", "DE/D2C1C3", true),
-    ("machine", "ED/D1C2C3", true),
-    ("machine", "DE./D1C2C3", true),
-    ("draft", "C2D2F2", true),
-    ("draft", "C2D2E4", true),
-    ("draft", "", true),
-    ("title", "scale", true),
-    ("title", "", true),
+  (part, saved, is_lost) = each<(SavedPart, Str, Bool)>(
+    (:machine, "DE/D1C2C3", false),
+    (:machine, "DE/C2C3D1", false),
+    (:machine, "DE/C3D1C2", false),
+    (:machine, "DE/D1C2", true),
+    (:machine, "DE/D1C2C3E1", true),
+    (:machine, "DE/D1C2C4", true),
+    (:machine, "DE/D2C1C3", true),
+    (:machine, "ED/D1C2C3", true),
+    (:machine, "DE./D1C2C3", true),
+    (:tune, "C2D2F2", true),
+    (:tune, "C2D2E4", true),
+    (:tune, "", true),
+    (:title, "scale", true),
+    (:title, "", true),
   )
 
-  tab.store(:local, "carillon-{key}", "\"{saved}\"", is_heard: each(true, false))
+  save_elsewhere(tab, part, saved, is_heard: each(true, false))
   for _ in 0..3 {
     tab.click("Start from Scale")
     expect tab.count(css(".toast")) == if is_lost { 1 } else { 0 }
@@ -118,6 +117,6 @@ test "Start from makes an offer just when it changes the newest draft, apart fro
 
   if is_lost {
     tab.click("Bring it back")
-    expect tab.stored(:local, "carillon-{key}") == "\"{saved}\""
+    expect saved_part(tab, part) == saved
   }
 }

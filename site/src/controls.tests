@@ -1,6 +1,7 @@
 // The buttons in the bar of controls stay where the player last found them.
-import test_tabs { BoundingBox, BrowserTab, css, open_blank_tab, open_tab, wait }
-import ./player { Ear, status, strike, tally }
+import test_tabs { BoundingBox, BrowserTab, css, open_tab, wait }
+import ./helpers/player { Ear, status, strike, tally }
+import ./helpers/screens { open_device }
 import ./speaker { Speaker }
 
 with test_tabs, Speaker = Ear {}
@@ -62,12 +63,10 @@ fn places(tab: BrowserTab) -> List<List<BoundingBox>> {
 
 test "in any window, Hint, Undo and Start over keep their places however the game stands" {
   set_time_limit(5m)
-  tab = open_blank_tab()
   (address, has_touch) =
     each(("/#1", false), ("/#1", true), ("/#E2D2C4E2D2C4/D.C...../C1C2D1D4E3E8/", false))
-  if has_touch { tab.add_touch_screen() }
+  tab = open_device(address, has_touch)
   tab.set_reduced_motion(true)
-  tab.visit(address)
   at_first = places(tab)
   for (keys, said) in [
     ("e", "3 of 6"),

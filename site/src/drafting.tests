@@ -1,10 +1,11 @@
 // Makes the same random changes to a draft in two tabs and to a plain model, and compares them.
 import random
 import test_tabs { BrowserTab, css }
-import ./player {
-  Ear, choose_notch, choose_note, click_all, copy_of_song_1, drafted_drum, drafted_levers,
-  drafted_tune, open_bench, report, tally,
+import ./helpers/drafts {
+  choose_notch, choose_note, chosen_part, copy_of_song_1, drafted_drum, drafted_levers,
+  drafted_tune, open_bench, report,
 }
+import ./helpers/player { Ear, click_all, tally }
 import ./speaker { Speaker }
 
 with test_tabs, Speaker = Ear {}
@@ -117,9 +118,7 @@ test "whatever two tabs do to a draft, both show it, and Keep opens it at the pa
   rng.shuffle(edit moves)
   for move in moves {
     tab = tabs[rng.below(2)]
-    if tab.count(css("[role=toolbar] [aria-pressed=true]")) == 1 {
-      tab.click(css("[role=toolbar] [aria-pressed=true]"))
-    }
+    if tab.count(chosen_part()) == 1 { tab.click(chosen_part()) }
 
     model.make(move, tab, edit rng)
     for looker in tabs {

@@ -1,4 +1,4 @@
-import ./samples { puzzle_of, strikes_of }
+import ./helpers/samples { puzzle_of, strikes_of }
 
 fn game_after(strikes: Str) -> Game {
   var game = Game(puzzle_of("E2 D2 C4", "D.CG", "E1 E3 E4 C1"))

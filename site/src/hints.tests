@@ -1,5 +1,5 @@
+import ./helpers/samples { puzzle_of, strikes_of }
 import ./par { best_solution }
-import ./samples { puzzle_of, strikes_of }
 import ./songbook { songs }
 
 fn hint_after(strikes: Str) -> Hint? {

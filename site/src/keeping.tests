@@ -1,9 +1,9 @@
 // Keeping a puzzle that was made by hand.
 import test_tabs { BrowserTab, css, open_tab, wait }
-import ./player {
-  Ear, choose_note, click_all, copy_of_song_1, drafted_drum, drafted_levers, drafted_tune, marks,
-  open_bench, report, status, strike, tally,
+import ./helpers/drafts {
+  choose_note, copy_of_song_1, drafted_drum, drafted_levers, drafted_tune, open_bench, report,
 }
+import ./helpers/player { Ear, click_all, marks, status, strike, tally }
 import ./speaker { Speaker }
 
 with test_tabs, Speaker = Ear {}

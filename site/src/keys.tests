@@ -1,7 +1,7 @@
 import test_tabs { css, open_tab, wait }
 import ./bell { Bell }
-import ./player { Ear, heard, marks, sounds, status, tally }
-import ./samples { puzzle_of }
+import ./helpers/player { Ear, heard, marks, press_all, sounds, status, tally }
+import ./helpers/samples { puzzle_of }
 import ./speaker { Speaker }
 
 test "every lever of the largest keyboard has a key of its own" {
@@ -28,8 +28,7 @@ test "each key of the largest keyboard strikes the lever that shows it"
 test "a song can be played with the keys that the page shows" with test_tabs, Speaker = Ear {} {
   tab = open_tab("/")
   expect marks(tab, ".baton kbd").lower_ascii() == "q a w s e d"
-  for key in ["e", "e", "s", "backspace", "w", "q"] { tab.press(key) }
-
+  press_all(tab, ["e", "e", "s", "backspace", "w", "q"])
   expect status(tab) == "Rung in 4 strikes. It can be done in 2."
   tab.press("shift+backspace")
   expect tally(tab)[0] == "0"

@@ -1,9 +1,10 @@
 // A player has to see the tune, the drum and the levers together.
 import random
-import test_tabs { BoundingBox, BrowserTab, css, open_blank_tab, open_tab, wait }
+import test_tabs { BoundingBox, BrowserTab, css, open_tab, wait }
 import ./bell { Bell }
-import ./player { Ear, status, strike }
-import ./samples { longest_peal }
+import ./helpers/player { Ear, status, strike }
+import ./helpers/samples { longest_peal }
+import ./helpers/screens { is_inside, open_device, window_box }
 import ./speaker { Speaker }
 
 with test_tabs, Speaker = Ear {}
@@ -13,15 +14,7 @@ data Screen { tab: BrowserTab, window: BoundingBox }
 fn Screen.new(tab: BrowserTab, width: Int, height: Int) -> Screen {
   tab.set_reduced_motion(true)
   tab.resize(width, height)
-  Screen { tab, window: BoundingBox { x: 0.0, y: 0.0, width: F64(width), height: F64(height) } }
-}
-
-// A browser scrolls by whole pixels, so this allows half of one.
-fn is_inside(inner: BoundingBox, outer: BoundingBox) -> Bool {
-  inner.x >= outer.x - 0.5
-    and inner.y >= outer.y - 0.5
-    and inner.x + inner.width <= outer.x + outer.width + 0.5
-    and inner.y + inner.height <= outer.y + outer.height + 0.5
+  Screen { tab, window: window_box(width, height) }
 }
 
 // The machine, and ten notes of the tune from `first` on, have to be in view and uncovered.
@@ -101,9 +94,7 @@ test "a puzzle of any shape fits every promised window, however the game stands"
   levers = Bell.all[11 - bells..].map(bell => "{bell.letter}6{bell.letter}7{bell.letter}9").join("")
 
   // A touch screen gets larger text and buttons.
-  tab = open_blank_tab()
-  if has_touch { tab.add_touch_screen() }
-  tab.visit("/#{"c1".repeat(notes)}/{"c".repeat(32)}/{levers}/{"W".repeat(40)}")
+  tab = open_device("/#{"c1".repeat(notes)}/{"c".repeat(32)}/{levers}/{"W".repeat(40)}", has_touch)
   check_every_window(tab, 0)
   strike(tab, "c9")
   check_every_window(tab, 10)
@@ -173,9 +164,7 @@ test "the tune keeps up with Listen and comes back after it, and keeps up with t
 
 test "a notice covers no part of the game, nor Mute" {
   set_time_limit(120s)
-  tab = open_blank_tab()
-  if each(false, true) { tab.add_touch_screen() }
-  tab.visit("/#99")
+  tab = open_device("/#99", has_touch: each(false, true))
 
   // This has the shortest heading above its tune.
   tab.visit("/#12")

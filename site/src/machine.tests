@@ -1,9 +1,10 @@
 // The draft's machine, and the report on it.
 import test_tabs { css, open_tab, wait }
-import ./player {
-  Ear, choose_notch, choose_note, click_all, copy_of_song_1, drafted_drum, drafted_levers,
-  drafted_tune, heard, marked, marks, offers, open_bench, report, status, strike, tally,
+import ./helpers/drafts {
+  SavedPart, choose_notch, choose_note, chosen_part, copy_of_song_1, drafted_drum, drafted_levers,
+  drafted_tune, marked, offers, open_bench, report, save_elsewhere, saved_part,
 }
+import ./helpers/player { Ear, click_all, heard, marks, status, strike, tally }
 import ./speaker { Speaker }
 
 with test_tabs, Speaker = Ear {}
@@ -40,13 +41,13 @@ test "there's no report and no mark while the draft has no levers and its contro
 
 test "Start from makes an offer if any part of the draft isn't blank, which lasts ten seconds" {
   tab = open_tab("/#1")
-  (key, saved) = each(("draft", `"G2"`), ("title", `"Mine"`), ("machine", `"./"`))
-  tab.store(:local, "carillon-{key}", saved)
+  (part, saved) = each<(SavedPart, Str)>((:tune, "G2"), (:title, "Mine"), (:machine, "./"))
+  save_elsewhere(tab, part, saved)
   click_all(tab, ["Workshop", "Start from Hot Cross Buns"])
   expect drafted_tune(tab) == "E2 D2 C4 E2 D2 C4" and tab.value("Title") == "Hot Cross Buns"
   wait(9900ms)
   tab.click("Bring it back")
-  expect tab.stored(:local, "carillon-{key}") == saved and report(tab) == ""
+  expect saved_part(tab, part) == saved and report(tab) == ""
   tab.hover("Close")
   wait(10100ms)
   expect not tab.is_visible("Bring it back")
@@ -56,8 +57,8 @@ test "a blank draft gets no offer" { expect not copy_of_song_1().is_visible("Bri
 
 test "a tune and a title that were saved before there was a machine are kept" {
   tab = open_tab("/")
-  tab.store(:local, "carillon-draft", `"C1D2E4C1D2E4"`)
-  tab.store(:local, "carillon-title", `"Old"`)
+  save_elsewhere(tab, :tune, "C1D2E4C1D2E4")
+  save_elsewhere(tab, :title, "Old")
   tab.reload()
   tab.click("Workshop")
   expect drafted_tune(tab) == "C1 D2 E4 C1 D2 E4" and tab.value("Title") == "Old"
@@ -88,7 +89,7 @@ test "two tabs share a draft, as one changes it, replaces it and brings it back"
   for _ in 0..2 {
     for tab in [first, second] {
       expect drafted_tune(tab) == "E2 D2 C4 E2 D2" and tab.value("Title") == "Hot Cross Buns"
-      expect tab.stored(:local, "carillon-machine") == `"D.C...../C1C2D1D4E3E8"`
+      expect saved_part(tab, :machine) == "D.C...../C1C2D1D4E3E8"
       tab.reload()
       tab.click("Workshop")
     }
@@ -132,9 +133,9 @@ test "the drum keeps from 1 to 32 notches" {
 test "another tab's change to the tune or the machine lets go of whatever was chosen" {
   (first, second) = (copy_of_song_1(), open_bench("/#2"))
   first.click(each("Notch 3: C", "Note 3: C, 4 half beats", "Lever E +3"))
-  expect first.count(css("[role=toolbar] [aria-pressed=true]")) == 1
+  expect first.count(chosen_part()) == 1
   second.click(each("Add C", "Add a notch", "Add a lever to G"))
-  expect first.count(css("[role=toolbar] [aria-pressed=true]")) == 0
+  expect first.count(chosen_part()) == 0
   expect drafted_drum(first) == drafted_drum(second)
   expect drafted_levers(first) == drafted_levers(second)
 }
@@ -142,7 +143,7 @@ test "another tab's change to the tune or the machine lets go of whatever was ch
 test "a tab that slept through such a change alters no notch, but can add one" {
   sleeper = copy_of_song_1()
   choose_notch(sleeper, 3)
-  sleeper.store(:local, "carillon-machine", `"GD.C/E3"`, is_heard: false)
+  save_elsewhere(sleeper, :machine, "GD.C/E3", is_heard: false)
   label = each("Set the notch to A", "Insert a notch before it", "Remove the notch", "Add a notch")
   sleeper.click(label)
   expect drafted_drum(sleeper) == if label == "Add a notch" { "GD.C." } else { "GD.C" }
@@ -169,7 +170,7 @@ test "a lever is added at its bell's shortest free turn, and is changed or remov
 test "a tab that slept while another filled a bell's levers breaks no limit" {
   sleeper = copy_of_song_1()
   sleeper.click("Lever C +1")
-  sleeper.store(:local, "carillon-machine", `"D/C1C2C3"`, is_heard: false)
+  save_elsewhere(sleeper, :machine, "D/C1C2C3", is_heard: false)
   sleeper.click(each("Add a lever to C", "Turn 3 notches", "Remove the lever"))
   expect drafted_levers(sleeper) == "C1 C2 C3"
 }
@@ -261,9 +262,9 @@ test "a second Start from leaves the first one's offer the rest of its ten secon
 test "folding the machine's controls away lets go of a notch or a lever, but not a note" {
   tab = copy_of_song_1()
   tab.click(each("Notch 3: C", "Lever E +3"))
-  expect tab.count(css("[role=toolbar] [aria-pressed=true]")) == 1
+  expect tab.count(chosen_part()) == 1
   click_all(tab, ["Make the machine by hand", "Make the machine by hand"])
-  expect tab.count(css("[role=toolbar] [aria-pressed=true]")) == 0
+  expect tab.count(chosen_part()) == 0
   choose_note(tab, 2)
   click_all(tab, ["Make the machine by hand", "Change the note to G"])
   expect drafted_tune(tab) == "E2 G2 C4 E2 D2 C4"
@@ -285,9 +286,9 @@ test "Clear's offer brings back just the tune, and offers what that replaced" {
 
 test "a damaged tune and machine start afresh, and the title is kept" {
   tab = open_tab("/")
-  tab.store(:local, "carillon-draft", `"C2H2"`)
-  tab.store(:local, "carillon-machine", `"DC/C1C1"`)
-  tab.store(:local, "carillon-title", `"Mine"`)
+  save_elsewhere(tab, :tune, "C2H2")
+  save_elsewhere(tab, :machine, "DC/C1C1")
+  save_elsewhere(tab, :title, "Mine")
   tab.reload()
   click_all(tab, ["Workshop", "Make the machine by hand"])
   expect drafted_tune(tab) == "" and tab.value("Title") == "Mine"

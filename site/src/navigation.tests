@@ -1,6 +1,6 @@
 import test_tabs { css, open_tab, wait }
+import ./helpers/player { Ear, follow_hints_to_par, heard, marks, status, strike, tally }
 import ./par { best_solution }
-import ./player { Ear, heard, marks, status, strike, tally }
 import ./speaker { Speaker }
 import ./wording
 
@@ -90,11 +90,7 @@ test "a best on song 8's old machine doesn't carry over, and the hints reach par
   expect tally(tab) == ["0", "11", "11"]
   tab.visit("/#8")
   expect tally(tab) == ["0", "11", "–"]
-  while tab.is_enabled("Hint") {
-    tab.click("Hint")
-    tab.click(css(".hinted"))
-  }
-
+  follow_hints_to_par(tab)
   expect tally(tab) == ["11", "11", "11"]
 }
 

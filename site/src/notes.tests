@@ -1,16 +1,10 @@
 // Changing any note of the workshop's tune.
-import test_tabs { BrowserTab, css, open_tab, wait }
-import ./player { Ear, choose_note, drafted_tune, heard, marks }
+import test_tabs { BrowserTab, wait }
+import ./helpers/drafts { choose_note, drafted_tune, open_with, save_elsewhere }
+import ./helpers/player { Ear, click_all, heard, marks, press_all }
 import ./speaker { Speaker }
 
 with test_tabs, Speaker = Ear {}
-
-fn open_with(tune: Str) -> BrowserTab {
-  tab = open_tab("/")
-  tab.store(:local, "carillon-draft", "\"{tune}\"")
-  tab.click("Workshop")
-  tab
-}
 
 fn chosen(tab: BrowserTab) -> Text { marks(tab, ".note[aria-pressed=true] .bead") }
 
@@ -18,7 +12,7 @@ test "a note is added at any of the six lengths, which the tune shows" {
   tab = open_with("")
   expect marks(tab, ".lengths button") == "1 2 3 4 6 8"
   for length in ["1 half beat", "3 half beats", "6 half beats", "8 half beats"] {
-    for label in [length, "Add G"] { tab.click(label) }
+    click_all(tab, [length, "Add G"])
   }
 
   expect drafted_tune(tab) == "G1 G3 G6 G8" and tab.is_visible("Note 3: G, 6 half beats")
@@ -62,8 +56,7 @@ test "a full tune can be changed, but takes no note anywhere" {
 test "changing a note cuts the playback short" {
   tab = open_with("C2D2E2")
   choose_note(tab, 3)
-  for label in ["Play it", "4 half beats"] { tab.click(label) }
-
+  click_all(tab, ["Play it", "4 half beats"])
   wait(5s)
   expect heard() == "C"
 }
@@ -71,14 +64,12 @@ test "changing a note cuts the playback short" {
 test "the choice is let go by Clear, by an offer, and by closing the workshop" {
   tab = open_with("C2D2")
   choose_note(tab, 2)
-  for label in ["Clear", "Add G"] { tab.click(label) }
-
+  click_all(tab, ["Clear", "Add G"])
   choose_note(tab, 1)
   tab.click("Bring it back")
   expect drafted_tune(tab) == "C2 D2" and chosen(tab) == ""
   choose_note(tab, 1)
-  for label in ["Close", "Workshop"] { tab.click(label) }
-
+  click_all(tab, ["Close", "Workshop"])
   expect chosen(tab) == ""
 }
 
@@ -95,7 +86,7 @@ test "it's let go when another tab changes the tune, but not the title" {
 test "a tab that slept through such a change doesn't alter the wrong note" {
   sleeper = open_with("C2D2E2")
   choose_note(sleeper, 2)
-  sleeper.store(:local, "carillon-draft", `"D2E2"`, is_heard: false)
+  save_elsewhere(sleeper, :tune, "D2E2", is_heard: false)
   sleeper.click(
     each("Change the note to G", "8 half beats", "Insert a note before it", "Remove the note")
   )
@@ -105,10 +96,8 @@ test "a tab that slept through such a change doesn't alter the wrong note" {
 test "the notes are one Tab stop, which the arrows move through" {
   tab = open_with("C2D2E2F2")
   tab.focus("Clear")
-  for key in ["tab", "end", "left", "up", "right", "enter"] { tab.press(key) }
-
+  press_all(tab, ["tab", "end", "left", "up", "right", "enter"])
   expect chosen(tab) == "E"
-  for key in ["shift+tab", "shift+tab", "enter"] { tab.press(key) }
-
+  press_all(tab, ["shift+tab", "shift+tab", "enter"])
   expect drafted_tune(tab) == "C2 D2 F2" and tab.is_focused("Note 3: F, 2 half beats")
 }

@@ -1,7 +1,7 @@
-import ./drum { Drum }
-import ./puzzle { Note }
-import ./samples { puzzle_of, strikes_of }
 import ./bell { Bell }
+import ./drum { Drum }
+import ./helpers/samples { puzzle_of, strikes_of }
+import ./puzzle { Note }
 
 test "par takes one long turn where two short ones would also do" {
   expect best_solution(puzzle_of("E2 D2 C4", "D.CG", "E1 C1 E3 E4")) == strikes_of("E3")

@@ -1,20 +1,13 @@
 // Each press on a lever or a workshop bell counts once.
 import random
-import test_tabs { BrowserTab, css, open_blank_tab, open_tab, wait }
-import ./player { Ear, choose_note, click_all, drafted_tune, heard, marks, sounds, status, tally }
+import test_tabs { BrowserTab, css, open_tab, wait }
+import ./helpers/drafts { choose_note, drafted_tune }
+import ./helpers/player { Ear, click_all, heard, marks, sounds, status, tally }
+import ./helpers/samples { slow_bells }
+import ./helpers/screens { open_phone }
 import ./speaker { Speaker }
 
 with test_tabs, Speaker = Ear {}
-
-const slow_bells = "/#C8D8E8C8D8E8/............/C9D9E9/Slow%20Bells"
-
-fn open_phone(address: Str) -> BrowserTab {
-  tab = open_blank_tab()
-  tab.add_touch_screen()
-  tab.resize(360, 640)
-  tab.visit(address)
-  tab
-}
 
 fn land(tab: BrowserTab, target: Str, finger: Int = 1) {
   tab.finger_down(target, 20.0, 16.0, finger: finger)

@@ -1,4 +1,4 @@
-import ./samples { puzzle_of, strikes_of }
+import ./helpers/samples { puzzle_of, strikes_of }
 
 fn verdict(strikes: Str) -> Verdict {
   puzzle_of("E2 D2 C4", "D.CG", "E1 E3 E4 C1").judge(strikes_of(strikes))

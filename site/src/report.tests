@@ -1,9 +1,9 @@
 import random
 import ./bell { Bell }
 import ./drum { Drum }
+import ./helpers/samples { longest_peal, puzzle_of }
 import ./links
 import ./puzzle { Note }
-import ./samples { longest_peal, puzzle_of }
 import ./songbook { songs }
 import ./wording
 

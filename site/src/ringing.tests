@@ -1,5 +1,5 @@
 import test_tabs { becomes_true, css, open_tab, wait }
-import ./player { Ear, click_all, heard, marks, strike }
+import ./helpers/player { Ear, click_all, heard, marks, strike }
 
 with test_tabs, Speaker = Ear {}
 
@@ -134,7 +134,7 @@ test "however a tune is asked for, and however the drum ends, its bells come one
       tab.click(css(".listen"))
     }
     :in_workshop => {
-      for label in ["Workshop", "Start from Hot Cross Buns", "Play it"] { tab.click(label) }
+      click_all(tab, ["Workshop", "Start from Hot Cross Buns", "Play it"])
     }
   }
 

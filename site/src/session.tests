@@ -2,9 +2,9 @@
 // shown.
 import random
 import test_tabs { BrowserTab, css, open_tab, wait }
+import ./helpers/player { Ear, press_all, sounds, tally }
+import ./helpers/samples { even_tune, strikes_of }
 import ./model { Model }
-import ./player { Ear, sounds, tally }
-import ./samples { strikes_of }
 import ./speaker { Speaker }
 import ./wording
 
@@ -42,8 +42,7 @@ type Move =
 data Trial { tab: BrowserTab, sample: Sample, model: Model, sounds_checked: Size = 0 }
 
 fn Trial.new(sample: Sample) -> Trial {
-  tune = sample.tune.bytes.map(letter => "{Char(letter)}2").join("")
-  tab = open_tab("/#{tune}/{sample.drum}/{sample.levers}/")
+  tab = open_tab("/#{even_tune(sample.tune)}/{sample.drum}/{sample.levers}/")
   Trial { tab, sample, model: Model { tune: sample.tune, drum: sample.drum } }
 }
 
@@ -83,7 +82,7 @@ fn Trial.make(edit self, move: Move) {
     :hint => @tab.press("2")
     :look_at(dialog) => {
       @tab.click(opener(dialog))
-      for key in ["e", "q", "backspace", "1"] { @tab.press(key) }
+      press_all(@tab, ["e", "q", "backspace", "1"])
       @tab.click("Close")
       if dialog == :workshop { @model.performance = "" }
     }

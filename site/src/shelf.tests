@@ -1,13 +1,15 @@
 import random
 import test_tabs { BrowserTab, css, in_row, open_tab, role, wait }
-import ./player { Ear, marks, strike, tally }
+import ./helpers/drafts { save_elsewhere }
+import ./helpers/player { Ear, click_all, follow_hints_to_par, marks, strike, tally }
+import ./helpers/samples { even_tune }
 import ./speaker { Speaker }
 
 with test_tabs, Speaker = Ear {}
 
 // Pins a tune that has a letter for each note.
 fn pin(tab: BrowserTab, tune: Str, title: Str) {
-  tab.store(:local, "carillon-draft", "\"{tune.bytes.map(letter => "{Char(letter)}2").join("")}\"")
+  save_elsewhere(tab, :tune, even_tune(tune))
   tab.click("Workshop")
   tab.type("Title", title)
   tab.type("Machine", "Gentle")
@@ -36,11 +38,7 @@ test "a pinned puzzle is kept in the songbook with its best, apart from the twel
   tab.click(css(".shelf a"))
   expect tab.name_of(css(".wheel")) == drum and marks(tab, ".baton") == levers
 
-  while tab.is_enabled("Hint") {
-    tab.click("Hint")
-    tab.click(css(".hinted"))
-  }
-
+  follow_hints_to_par(tab)
   tab.click("Songbook")
   expect marks(tab, ".shelf [aria-current] .result") == "Par"
   expect tab.is_visible("0 of 12 rung at par")
@@ -86,8 +84,7 @@ test "a new puzzle comes first though the clock was set back, and damaged ones s
 test "a puzzle that can't be saved still opens, and the player is told" {
   set_time_limit(120s)
   tab = open_tab("/")
-  for label in ["Workshop", "Start from Hot Cross Buns"] { tab.click(label) }
-
+  click_all(tab, ["Workshop", "Start from Hot Cross Buns"])
   tab.set_storage_full(true)
   tab.click("Pin the drum")
   wait(1s)
@@ -114,8 +111,8 @@ test "two tabs that pin at the same moment keep both puzzles" {
   set_time_limit(120s)
   tabs = [open_tab("/"), open_tab("/")]
   for side, tab in tabs {
-    tab.store(:local, "carillon-draft", "\"C2D2E2C2D2E{side + 1}\"")
-    for label in ["Workshop", "Pin the drum"] { tab.click(label) }
+    save_elsewhere(tab, :tune, "C2D2E2C2D2E{side + 1}")
+    click_all(tab, ["Workshop", "Pin the drum"])
   }
 
   wait(1s)
@@ -138,8 +135,7 @@ test "removing a puzzle leaves its game and its best, and the offer lasts ten se
   tab = open_tab("/#C1D1/D/C1/Mine")
   pin_elsewhere(tab, "Mine", 1)
   strike(tab, "C1")
-  for label in ["Songbook", "Remove Mine"] { tab.click(label) }
-
+  click_all(tab, ["Songbook", "Remove Mine"])
   expect not tab.is_visible("Your puzzles")
   tab.click("Close")
   wait(9900ms)
@@ -156,8 +152,7 @@ test "removing a puzzle leaves its game and its best, and the offer lasts ten se
 test "bringing back a puzzle that has been pinned again keeps its newer title" {
   tab = open_tab("/")
   pin_elsewhere(tab, "Old", 1)
-  for label in ["Songbook", "Remove Old"] { tab.click(label) }
-
+  click_all(tab, ["Songbook", "Remove Old"])
   pin_elsewhere(tab, "New", 2)
   tab.click("Bring it back")
   expect titles(tab) == ["New"]
@@ -191,8 +186,7 @@ test "the offer to bring back a puzzle with the widest title fits a small phone"
   tab = open_tab("/")
   tab.resize(360, 640)
   pin_elsewhere(tab, "W".repeat(40), 1)
-  for label in ["Songbook", "Remove {"W".repeat(40)}"] { tab.click(label) }
-
+  click_all(tab, ["Songbook", "Remove {"W".repeat(40)}"])
   button = tab.bounding_box("Bring it back")
   expect button.x + button.width <= 360.0
 }
@@ -214,8 +208,7 @@ fn Sitting.make(edit self, move: Move, side: Size, turn: Size) {
     :remove | :remove_and_bring_back => {
       if @listed.is_empty() { return }
       index = turn % @listed.size
-      for label in ["Songbook", "Remove {@listed[index].title}", "Close"] { tab.click(label) }
-
+      click_all(tab, ["Songbook", "Remove {@listed[index].title}", "Close"])
       tab.click(if move == :remove { "Dismiss" } else { "Bring it back" })
       if move == :remove { _ = @listed.remove(index) }
     }

@@ -1,5 +1,5 @@
 import test_tabs { open_tab, wait }
-import ./player { marks, strike }
+import ./helpers/player { marks, strike }
 
 // If the browser refused any call, the machine would stop at that note.
 test "the browser's own audio takes every sound" with test_tabs {

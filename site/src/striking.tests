@@ -1,11 +1,11 @@
 // When each bell rings, for a player who doesn't wait for the drum.
-import test_tabs { css, open_blank_tab, open_tab, wait }
-import ./player { Ear, heard, marks, status, strike, tally }
+import test_tabs { css, open_tab, wait }
+import ./helpers/player { Ear, heard, marks, status, strike, tally }
+import ./helpers/samples { slow_bells }
+import ./helpers/screens { open_device }
 import ./speaker { Speaker }
 
 with test_tabs, Speaker = Ear {}
-
-const slow_bells = "/#C8D8E8C8D8E8/............/C9D9E9/Slow%20Bells"
 
 // Notes when each bell rings, to the next 10ms. Its times are in milliseconds.
 data Stopwatch { now: Int = 0, rings: List<Int> = [] }
@@ -85,11 +85,9 @@ type Hand = mouse | key | finger
 test "by mouse, key or touch, the drum and the tune stand as the earlier strike leaves them" {
   set_time_limit(120s)
   hand = each(Hand.all)
-  tab = open_blank_tab()
-  if hand == :finger { tab.add_touch_screen() }
 
   // E lasts so long that its one notch is still to come when this looks.
-  tab.visit("/#C8D8F8E8G8/D.......FG../C9E1/")
+  tab = open_device("/#C8D8F8E8G8/D.......FG../C9E1/", has_touch: hand == :finger)
   strike(tab, "C9")
   wait(5s)
   at_rest = tab.bounding_boxes(css(".pin"))

@@ -1,4 +1,4 @@
-import ./samples { puzzle_of }
+import ./helpers/samples { puzzle_of }
 
 test "a hasty player finishes, but takes the tempting lever two times in three" {
   ending = survey(puzzle_of("E1 C1 C1 D1 E1", ".CD.ED", "E2 E1 C1 C4")) else panic("it's solvable")

@@ -1,4 +1,4 @@
-import ./samples { puzzle_of, strikes_of }
+import ./helpers/samples { puzzle_of, strikes_of }
 
 fn pauses(strikes: Str, tempo: Tempo) -> List<Int> {
   var game = Game(puzzle_of("E1 D3 C4", "D..C..GG", "E3 E6 E8")), found = List<Int>()

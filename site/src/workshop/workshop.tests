@@ -1,16 +1,9 @@
-import test_tabs { BrowserTab, css, open_tab, wait }
-import ../player { Ear, heard, marks, status, strike }
+import test_tabs { css, open_tab, wait }
+import ../helpers/drafts { compose, save_elsewhere }
+import ../helpers/player { Ear, click_all, follow_hints_to_par, heard, marks, status, strike }
 import ../speaker { Speaker }
 
 with test_tabs, Speaker = Ear {}
-
-fn compose(bells: [Str]) -> BrowserTab {
-  tab = open_tab("/")
-  tab.click("Workshop")
-  for bell in bells { tab.click("Add {bell}") }
-
-  tab
-}
 
 test "a composed tune becomes a puzzle that a friend can open and solve" {
   set_time_limit(120s)
@@ -26,11 +19,7 @@ test "a composed tune becomes a puzzle that a friend can open and solve" {
   expect marks(friend, "h2") == "50% / #1 für Ana?"
   expect marks(friend, ".bead") == "g C E G C′ G E"
   expect friend.count(css(".baton")) == 5 * 3
-  while friend.is_enabled("Hint") {
-    friend.click("Hint")
-    friend.click(css(".hinted"))
-  }
-
+  follow_hints_to_par(friend)
   expect status(friend).starts_with("Par!")
 }
 
@@ -48,7 +37,7 @@ test "a tune that's too short can't be pinned, and a full one takes no more" {
   expect tab.is_enabled("Pin the drum")
   tab.click("Remove a note")
   expect tab.is_disabled("Pin the drum") and tab.is_visible("A puzzle needs 1 more note.")
-  tab.store(:local, "carillon-draft", "\"{"C1".repeat(47)}\"")
+  save_elsewhere(tab, :tune, "C1".repeat(47))
   tab.click("Add D")
   expect tab.is_disabled("Add D") and tab.is_visible("48 notes, which is all that will fit.")
 }
@@ -56,8 +45,7 @@ test "a tune that's too short can't be pinned, and a full one takes no more" {
 test "notes are played back at the lengths that were chosen, until the workshop closes" {
   tab = compose([])
   tab.click("4 half beats")
-  for bell in ["C", "D", "E"] { tab.click("Add {bell}") }
-
+  click_all(tab, ["Add C", "Add D", "Add E"])
   tab.click("Play it")
   wait(800ms)
   expect heard() == "CDE" + "C"
@@ -79,8 +67,7 @@ test "Play it waits for the game's drum to stop" {
   tab = compose(["G", "A", "B"])
   tab.click("Close")
   strike(tab, "E3 E3 D1")
-  for label in ["Workshop", "Play it"] { tab.click(label) }
-
+  click_all(tab, ["Workshop", "Play it"])
   expect tab.is_visible("Stop it")
   wait(10s)
   expect heard() == "GAB" + "EDCED" + "GAB"
@@ -89,8 +76,7 @@ test "Play it waits for the game's drum to stop" {
 test "a playback that's waiting for the drum can be called off" {
   tab = open_tab("/")
   strike(tab, "E8")
-  for label in ["Workshop", "Start from Hot Cross Buns", "Play it"] { tab.click(label) }
-
+  click_all(tab, ["Workshop", "Start from Hot Cross Buns", "Play it"])
   tab.click(each("Stop it", "Remove a note", "Close"))
   wait(10s)
   expect heard() == "EDC"
@@ -98,8 +84,7 @@ test "a playback that's waiting for the drum can be called off" {
 
 test "bringing a tune back after the workshop has closed leaves the game's tune playing" {
   tab = compose(["G"])
-  for label in ["Clear", "Close", "Listen", "Bring it back"] { tab.click(label) }
-
+  click_all(tab, ["Clear", "Close", "Listen", "Bring it back"])
   wait(10s)
   expect heard() == "G" + "EDCEDC"
 }
@@ -134,8 +119,7 @@ test "a tune's title survives a reload with it" {
 
 test "notes that were added after Clear aren't lost by bringing the old tune back" {
   tab = compose(["C", "D"])
-  for label in ["Clear", "Add G", "Add A", "Bring it back"] { tab.click(label) }
-
+  click_all(tab, ["Clear", "Add G", "Add A", "Bring it back"])
   expect marks(tab, ".draft .bead") == "C D"
   tab.click("Bring it back")
   expect marks(tab, ".draft .bead") == "G A"
@@ -143,14 +127,14 @@ test "notes that were added after Clear aren't lost by bringing the old tune bac
 
 test "a tab that slept while another added notes doesn't save over them" {
   sleeper = compose(["C"])
-  sleeper.store(:local, "carillon-draft", `"C2D2E2"`, is_heard: false)
+  save_elsewhere(sleeper, :tune, "C2D2E2", is_heard: false)
   sleeper.click("Add F")
   expect marks(sleeper, ".draft .bead") == "C D E F"
 }
 
 test "a tab that slept while another filled the tune adds nothing to it" {
   sleeper = compose([])
-  sleeper.store(:local, "carillon-draft", "\"{"C1".repeat(48)}\"", is_heard: false)
+  save_elsewhere(sleeper, :tune, "C1".repeat(48), is_heard: false)
   sleeper.click("Add F")
   expect marks(sleeper, ".draft .bead") == "C ".repeat(48).trim() and heard() == ""
 }
@@ -158,8 +142,7 @@ test "a tab that slept while another filled the tune adds nothing to it" {
 test "a tune can be tapped out even if it can't be saved" {
   tab = compose(["C"])
   tab.set_storage_full(true)
-  for label in ["Add D", "Add E", "Remove a note", "Clear", "Bring it back"] { tab.click(label) }
-
+  click_all(tab, ["Add D", "Add E", "Remove a note", "Clear", "Bring it back"])
   expect marks(tab, ".draft .bead") == "C D"
 }
 
