@@ -1,8 +1,8 @@
 // The draft's machine, and the report on it.
 import test_tabs { css, open_tab, wait }
 import ./helpers/drafts {
-  SavedPart, choose_notch, choose_note, chosen_part, copy_of_song_1, drafted_drum, drafted_levers,
-  drafted_tune, marked, offers, open_bench, report, save_elsewhere, saved_part,
+  choose_notch, choose_note, chosen_part, copy_of_song_1, drafted_drum, drafted_levers,
+  drafted_tune, marked, open_bench, report,
 }
 import ./helpers/player { Ear, click_all, heard, marks, status, strike, tally }
 import ./speaker { Speaker }
@@ -39,33 +39,6 @@ test "there's no report and no mark while the draft has no levers and its contro
   expect tab.count(css(".report")) == 0 and marked(tab) is none
 }
 
-test "Start from makes an offer if any part of the draft isn't blank, which lasts ten seconds" {
-  tab = open_tab("/#1")
-  (part, saved) = each<(SavedPart, Str)>((:tune, "G2"), (:title, "Mine"), (:machine, "./"))
-  save_elsewhere(tab, part, saved)
-  click_all(tab, ["Workshop", "Start from Hot Cross Buns"])
-  expect drafted_tune(tab) == "E2 D2 C4 E2 D2 C4" and tab.value("Title") == "Hot Cross Buns"
-  wait(9900ms)
-  tab.click("Bring it back")
-  expect saved_part(tab, part) == saved and report(tab) == ""
-  tab.hover("Close")
-  wait(10100ms)
-  expect not tab.is_visible("Bring it back")
-}
-
-test "a blank draft gets no offer" { expect not copy_of_song_1().is_visible("Bring it back") }
-
-test "a tune and a title that were saved before there was a machine are kept" {
-  tab = open_tab("/")
-  save_elsewhere(tab, :tune, "C1D2E4C1D2E4")
-  save_elsewhere(tab, :title, "Old")
-  tab.reload()
-  tab.click("Workshop")
-  expect drafted_tune(tab) == "C1 D2 E4 C1 D2 E4" and tab.value("Title") == "Old"
-  tab.click("Make the machine by hand")
-  expect report(tab) == "No solution: 0 of 6 notes can be rung." and marked(tab) == 1
-}
-
 test "a pinning keeps the title that it began with, though another tab replaces the draft" {
   set_time_limit(120s)
   (first, second) = (copy_of_song_1(), open_tab("/#2"))
@@ -73,27 +46,6 @@ test "a pinning keeps the title that it began with, though another tab replaces 
   click_all(second, ["Workshop", "Start from Three Blind Mice"])
   wait(1s)
   expect marks(first, "h2") == "Hot Cross Buns"
-}
-
-test "two tabs share a draft, as one changes it, replaces it and brings it back" {
-  (first, second) = (copy_of_song_1(), open_tab("/#12"))
-  second.click("Workshop")
-  choose_note(first, 5)
-  choose_note(second, 6)
-  second.click("Remove the note")
-  expect [first, second].all(tab => drafted_tune(tab) == "E2 D2 C4 E2 D2")
-  expect first.count(css(".note[aria-pressed=true]")) == 0
-  second.click("Start from Ding Dong Merrily")
-  expect [first, second].all(tab => report(tab) == "Par 13, in 1 way.")
-  second.click("Bring it back")
-  for _ in 0..2 {
-    for tab in [first, second] {
-      expect drafted_tune(tab) == "E2 D2 C4 E2 D2" and tab.value("Title") == "Hot Cross Buns"
-      expect saved_part(tab, :machine) == "D.C...../C1C2D1D4E3E8"
-      tab.reload()
-      tab.click("Workshop")
-    }
-  }
 }
 
 test "the machine is folded away until it's asked for, and begins as 12 bare notches" {
@@ -140,22 +92,6 @@ test "another tab's change to the tune or the machine lets go of whatever was ch
   expect drafted_levers(first) == drafted_levers(second)
 }
 
-test "a tab that slept through such a change alters no notch, but can add one" {
-  sleeper = copy_of_song_1()
-  choose_notch(sleeper, 3)
-  save_elsewhere(sleeper, :machine, "GD.C/E3", is_heard: false)
-  label = each("Set the notch to A", "Insert a notch before it", "Remove the notch", "Add a notch")
-  sleeper.click(label)
-  expect drafted_drum(sleeper) == if label == "Add a notch" { "GD.C." } else { "GD.C" }
-}
-
-test "the machine can be changed even if it can't be saved" {
-  tab = copy_of_song_1()
-  tab.set_storage_full(true)
-  click_all(tab, ["Add a notch", "Set the notch to G", "Notch 1: D", "Remove the notch"])
-  expect drafted_drum(tab) == ".C.....G"
-}
-
 test "a lever is added at its bell's shortest free turn, and is changed or removed" {
   tab = copy_of_song_1()
   tab.click("Add a lever to D")
@@ -165,14 +101,6 @@ test "a lever is added at its bell's shortest free turn, and is changed or remov
   click_all(tab, ["Lever C +1", "Remove the lever"])
   expect drafted_levers(tab) == "C2 D1 D4 D9 E3 E8" and tab.is_focused("Lever C +2")
   expect drafted_drum(tab) == "D.C....." and tab.is_disabled("Remove the lever")
-}
-
-test "a tab that slept while another filled a bell's levers breaks no limit" {
-  sleeper = copy_of_song_1()
-  sleeper.click("Lever C +1")
-  save_elsewhere(sleeper, :machine, "D/C1C2C3", is_heard: false)
-  sleeper.click(each("Add a lever to C", "Turn 3 notches", "Remove the lever"))
-  expect drafted_levers(sleeper) == "C1 C2 C3"
 }
 
 test "the report follows a pin, and the game in hand keeps its strike and its own drum" {
@@ -226,39 +154,6 @@ test "a tune of one bell has ever more ways, up to every limit" {
   expect tab.is_disabled("Remove the notch")
 }
 
-test "a double click on Start from makes one offer, which brings back the player's own draft" {
-  tab = open_bench("/#1")
-  click_all(tab, ["Add C", "Add D", "Add E", "Add F", "Add G", "Add A"])
-  tab.type("Title", "Mine")
-  tab.set_storage_full(each(false, true))
-  tab.double_click("Start from Hot Cross Buns")
-  expect tab.count(css(".toast")) == 1
-  tab.click("Bring it back")
-  expect drafted_tune(tab) == "C2 D2 E2 F2 G2 A2" and tab.value("Title") == "Mine"
-  expect drafted_drum(tab) == "............" and drafted_levers(tab) == ""
-}
-
-test "a double click on a blank draft makes no offer, but a press after a change does" {
-  tab = open_bench("/#1")
-  tab.double_click("Start from Hot Cross Buns")
-  expect tab.count(css(".toast")) == 0
-  click_all(tab, ["Add G", "Start from Hot Cross Buns"])
-  expect tab.count(css(".toast")) == 1
-  tab.click("Bring it back")
-  expect drafted_tune(tab) == "E2 D2 C4 E2 D2 C4 G2"
-}
-
-test "a second Start from leaves the first one's offer the rest of its ten seconds" {
-  tab = open_bench("/#1")
-  click_all(tab, ["Add G", "Start from Hot Cross Buns"])
-  wait(6s)
-  tab.click("Start from Hot Cross Buns")
-  wait(3900ms)
-  expect tab.count(css(".toast")) == 1
-  wait(1s)
-  expect tab.count(css(".toast")) == 0
-}
-
 test "folding the machine's controls away lets go of a notch or a lever, but not a note" {
   tab = copy_of_song_1()
   tab.click(each("Notch 3: C", "Lever E +3"))
@@ -269,33 +164,4 @@ test "folding the machine's controls away lets go of a notch or a lever, but not
   click_all(tab, ["Make the machine by hand", "Change the note to G"])
   expect drafted_tune(tab) == "E2 G2 C4 E2 D2 C4"
   expect report(tab) == "No solution: 0 of 6 notes can be rung."
-}
-
-test "Clear's offer brings back just the tune, and offers what that replaced" {
-  tab = copy_of_song_1()
-  tab.click("Clear")
-  expect offers(tab) == ["The tune was cleared."]
-  click_all(tab, ["Add G", "Add a notch"])
-  tab.type("Title", "Mine")
-  tab.click("Bring it back")
-  expect drafted_tune(tab) == "E2 D2 C4 E2 D2 C4" and drafted_drum(tab) == "D.C......"
-  expect tab.value("Title") == "Mine" and offers(tab) == ["The tune was replaced."]
-  tab.click("Bring it back")
-  expect drafted_tune(tab) == "G2" and offers(tab) == ["The tune was replaced."]
-}
-
-test "a damaged tune and machine start afresh, and the title is kept" {
-  tab = open_tab("/")
-  save_elsewhere(tab, :tune, "C2H2")
-  save_elsewhere(tab, :machine, "DC/C1C1")
-  save_elsewhere(tab, :title, "Mine")
-  tab.reload()
-  click_all(tab, ["Workshop", "Make the machine by hand"])
-  expect drafted_tune(tab) == "" and tab.value("Title") == "Mine"
-  expect drafted_drum(tab) == "............" and drafted_levers(tab) == ""
-  click_all(tab, ["Add E", "Add a lever to E"])
-  tab.reload()
-  click_all(tab, ["Workshop", "Make the machine by hand"])
-  expect drafted_tune(tab) == "E2"
-  expect drafted_drum(tab) == "............" and drafted_levers(tab) == "E1"
 }

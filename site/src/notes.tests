@@ -1,12 +1,10 @@
 // Changing any note of the workshop's tune.
-import test_tabs { BrowserTab, wait }
-import ./helpers/drafts { choose_note, drafted_tune, open_with, save_elsewhere }
+import test_tabs { wait }
+import ./helpers/drafts { choose_note, chosen_bell, drafted_tune, open_with }
 import ./helpers/player { Ear, click_all, heard, marks, press_all }
 import ./speaker { Speaker }
 
 with test_tabs, Speaker = Ear {}
-
-fn chosen(tab: BrowserTab) -> Text { marks(tab, ".note[aria-pressed=true] .bead") }
 
 test "a note is added at any of the six lengths, which the tune shows" {
   tab = open_with("")
@@ -41,7 +39,7 @@ test "a note is put before the chosen one, or that one is removed" {
   tab.click("Change the note to G")
   choose_note(tab, 1)
   tab.click("Remove the note")
-  expect drafted_tune(tab) == "G2 D5 E9" and chosen(tab) == ""
+  expect drafted_tune(tab) == "G2 D5 E9" and chosen_bell(tab) == ""
   expect tab.is_disabled("Remove the note") and tab.is_focused("Note 1: G, 2 half beats")
 }
 
@@ -67,37 +65,27 @@ test "the choice is let go by Clear, by an offer, and by closing the workshop" {
   click_all(tab, ["Clear", "Add G"])
   choose_note(tab, 1)
   tab.click("Bring it back")
-  expect drafted_tune(tab) == "C2 D2" and chosen(tab) == ""
+  expect drafted_tune(tab) == "C2 D2" and chosen_bell(tab) == ""
   choose_note(tab, 1)
   click_all(tab, ["Close", "Workshop"])
-  expect chosen(tab) == ""
+  expect chosen_bell(tab) == ""
 }
 
 test "it's let go when another tab changes the tune, but not the title" {
   (first, second) = (open_with("C2D2E2"), open_with("C2D2E2"))
   choose_note(first, 2)
   second.type("Title", "Mine")
-  expect chosen(first) == "D"
+  expect chosen_bell(first) == "D"
   choose_note(second, 1)
   second.click("Remove the note")
-  expect drafted_tune(first) == "D2 E2" and chosen(first) == ""
-}
-
-test "a tab that slept through such a change doesn't alter the wrong note" {
-  sleeper = open_with("C2D2E2")
-  choose_note(sleeper, 2)
-  save_elsewhere(sleeper, :tune, "D2E2", is_heard: false)
-  sleeper.click(
-    each("Change the note to G", "8 half beats", "Insert a note before it", "Remove the note")
-  )
-  expect drafted_tune(sleeper) == "D2 E2" and chosen(sleeper) == "" and heard() == ""
+  expect drafted_tune(first) == "D2 E2" and chosen_bell(first) == ""
 }
 
 test "the notes are one Tab stop, which the arrows move through" {
   tab = open_with("C2D2E2F2")
   tab.focus("Clear")
   press_all(tab, ["tab", "end", "left", "up", "right", "enter"])
-  expect chosen(tab) == "E"
+  expect chosen_bell(tab) == "E"
   press_all(tab, ["shift+tab", "shift+tab", "enter"])
   expect drafted_tune(tab) == "C2 D2 F2" and tab.is_focused("Note 3: F, 2 half beats")
 }

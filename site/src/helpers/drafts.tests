@@ -62,15 +62,13 @@ pub fn marked(tab: BrowserTab) -> Int? {
   tab.name_of(css(".marked")).cut(':').0.strip_prefix("Note ")?.to_int()
 }
 
-// What each offer says, from the newest.
-pub fn offers(tab: BrowserTab) -> List<Text> {
-  tab.texts(css(".toast")).map(toast => Text(toast.cut_text(" Bring it back").0))
-}
-
 // Notes are counted from 1, as the page counts them.
 pub fn choose_note(tab: BrowserTab, number: Int) { tab.click(css(".note:nth-child({number})")) }
 
 pub fn choose_notch(tab: BrowserTab, number: Int) { tab.click(css(".notch:nth-child({number})")) }
+
+// The bell of the chosen note.
+pub fn chosen_bell(tab: BrowserTab) -> Text { marks(tab, ".note[aria-pressed=true] .bead") }
 
 // Selects whichever note, notch or lever is chosen.
 pub fn chosen_part() -> Text { css("[role=toolbar] [aria-pressed=true]") }

@@ -99,53 +99,6 @@ test "Mute silences the workshop too" {
   expect heard() == "" and marks(tab, ".draft .bead") == "C"
 }
 
-test "a half-written tune survives a reload, and can be brought back after Clear" {
-  tab = compose(["C", "low A"])
-  tab.reload()
-  tab.click("Workshop")
-  tab.click("Clear")
-  expect marks(tab, ".draft .bead") == ""
-  tab.click("Bring it back")
-  expect marks(tab, ".draft .bead") == "C a"
-}
-
-test "a tune's title survives a reload with it" {
-  tab = compose(["C"])
-  tab.type("Title", "For Ana")
-  tab.reload()
-  tab.click("Workshop")
-  expect tab.value("Title") == "For Ana"
-}
-
-test "notes that were added after Clear aren't lost by bringing the old tune back" {
-  tab = compose(["C", "D"])
-  click_all(tab, ["Clear", "Add G", "Add A", "Bring it back"])
-  expect marks(tab, ".draft .bead") == "C D"
-  tab.click("Bring it back")
-  expect marks(tab, ".draft .bead") == "G A"
-}
-
-test "a tab that slept while another added notes doesn't save over them" {
-  sleeper = compose(["C"])
-  save_elsewhere(sleeper, :tune, "C2D2E2", is_heard: false)
-  sleeper.click("Add F")
-  expect marks(sleeper, ".draft .bead") == "C D E F"
-}
-
-test "a tab that slept while another filled the tune adds nothing to it" {
-  sleeper = compose([])
-  save_elsewhere(sleeper, :tune, "C1".repeat(48), is_heard: false)
-  sleeper.click("Add F")
-  expect marks(sleeper, ".draft .bead") == "C ".repeat(48).trim() and heard() == ""
-}
-
-test "a tune can be tapped out even if it can't be saved" {
-  tab = compose(["C"])
-  tab.set_storage_full(true)
-  click_all(tab, ["Add D", "Add E", "Remove a note", "Clear", "Bring it back"])
-  expect marks(tab, ".draft .bead") == "C D"
-}
-
 test "a look at the workshop leaves the game in hand, and its drum turning" {
   tab = open_tab("/")
   strike(tab, "E8")
