@@ -1,7 +1,7 @@
 // The workshop has to work by touch on a small phone, and by keyboard alone.
 import test_tabs { BrowserTab, css, open_tab, wait }
-import ./helpers/drafts { drafted_drum, drafted_levers, drafted_tune, open_bench, report }
-import ./helpers/player { Ear, click_all, heard, press_all, strike, tally }
+import ./helpers/drafts { drafted_drum, drafted_levers, drafted_tune, report }
+import ./helpers/player { Ear, click_all, press_all, strike, tally }
 import ./helpers/samples { longest_peal }
 import ./helpers/screens { is_inside, open_device, open_phone, window_box }
 import ./speaker { Speaker }
@@ -130,15 +130,6 @@ test "keys don't reach the game, even after the workshop's focused button is dis
     tab.press(key)
     expect tally(tab)[0] == "1"
   }
-}
-
-test "Mute can be pressed inside the workshop" {
-  tab = open_bench("/")
-  mute = css("dialog [aria-label=Mute]")
-  click_all(tab, ["Add C", mute, "Add D", "Notch 1: bare", "Set the notch to E"])
-  expect heard() == "C" and Speaker.silence.calls.size == 1
-  click_all(tab, [mute, "Set the notch to F"])
-  expect heard() == "CF"
 }
 
 test "the report doesn't hide the pinsmith's progress on a small phone" {

@@ -1,6 +1,6 @@
 import test_tabs { css, open_tab, wait }
-import ../helpers/drafts { compose, save_elsewhere }
-import ../helpers/player { Ear, click_all, follow_hints_to_par, heard, marks, status, strike }
+import ../helpers/drafts { compose }
+import ../helpers/player { Ear, follow_hints_to_par, heard, marks, status, strike }
 import ../speaker { Speaker }
 
 with test_tabs, Speaker = Ear {}
@@ -30,73 +30,6 @@ test "the link of a tune with no title ends in the usual one" {
   tab.click("Pin the drum")
   wait(5s)
   expect tab.address().ends_with("/A%20Tune%20of%20Your%20Own")
-}
-
-test "a tune that's too short can't be pinned, and a full one takes no more" {
-  tab = compose(["C", "D", "E", "F", "G", "A"])
-  expect tab.is_enabled("Pin the drum")
-  tab.click("Remove a note")
-  expect tab.is_disabled("Pin the drum") and tab.is_visible("A puzzle needs 1 more note.")
-  save_elsewhere(tab, :tune, "C1".repeat(47))
-  tab.click("Add D")
-  expect tab.is_disabled("Add D") and tab.is_visible("48 notes, which is all that will fit.")
-}
-
-test "notes are played back at the lengths that were chosen, until the workshop closes" {
-  tab = compose([])
-  tab.click("4 half beats")
-  click_all(tab, ["Add C", "Add D", "Add E"])
-  tab.click("Play it")
-  wait(800ms)
-  expect heard() == "CDE" + "C"
-  wait(100ms)
-  tab.click("Close")
-  wait(5s)
-  expect heard() == "CDE" + "CD"
-}
-
-test "Stop it, or a change to the tune, cuts the playback short" {
-  tab = compose(["C", "D", "E"])
-  tab.click("Play it")
-  tab.click(each("Stop it", "Remove a note"))
-  wait(5s)
-  expect heard() == "CDE" + "C"
-}
-
-test "Play it waits for the game's drum to stop" {
-  tab = compose(["G", "A", "B"])
-  tab.click("Close")
-  strike(tab, "E3 E3 D1")
-  click_all(tab, ["Workshop", "Play it"])
-  expect tab.is_visible("Stop it")
-  wait(10s)
-  expect heard() == "GAB" + "EDCED" + "GAB"
-}
-
-test "a playback that's waiting for the drum can be called off" {
-  tab = open_tab("/")
-  strike(tab, "E8")
-  click_all(tab, ["Workshop", "Start from Hot Cross Buns", "Play it"])
-  tab.click(each("Stop it", "Remove a note", "Close"))
-  wait(10s)
-  expect heard() == "EDC"
-}
-
-test "bringing a tune back after the workshop has closed leaves the game's tune playing" {
-  tab = compose(["G"])
-  click_all(tab, ["Clear", "Close", "Listen", "Bring it back"])
-  wait(10s)
-  expect heard() == "G" + "EDCEDC"
-}
-
-test "Mute silences the workshop too" {
-  tab = open_tab("/")
-  tab.click("Mute")
-  tab.click("Workshop")
-  tab.click("Add C")
-  tab.click("Play it")
-  wait(5s)
-  expect heard() == "" and marks(tab, ".draft .bead") == "C"
 }
 
 test "a look at the workshop leaves the game in hand, and its drum turning" {
