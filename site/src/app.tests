@@ -1,5 +1,5 @@
+// What the game's screen shows and says, as a song is played.
 import test_tabs { BoundingBox, BrowserTab, css, open_tab, wait }
-import ./bell { Bell }
 import ./helpers/player { Ear, click_all, marks, status, strike, tally }
 import ./speaker { Speaker }
 
@@ -185,44 +185,6 @@ test "a dead end is announced" {
   tab = open_tab("/#C2D2/..E/C1C2D1/")
   strike(tab, "C2")
   expect status(tab) == "A dead end: every lever would ring a wrong note. Undo a strike."
-}
-
-test "the largest song fits a phone and a small laptop, with no lever under the controls" {
-  tab = open_tab("/#12")
-  for (width, height) in [(390, 800), (1366, 660)] {
-    tab.resize(width, height)
-    expect not tab.overflows_horizontally(css("html"))
-    levers = tab.bounding_box(css(".keyboard"))
-    expect levers.y + levers.height <= tab.bounding_box(css(".controls")).y
-  }
-}
-
-test "a lever that's reached by Tab isn't hidden under the controls" {
-  tab = open_tab("/#12")
-  tab.resize(1280, 560)
-  tab.focus("Strike low G, 3 notches")
-  tab.press("tab")
-  expect tab.is_focused("Strike low G, 6 notches")
-  expect not tab.bounding_box(css(":focus")).overlaps(tab.bounding_box(css(".controls")))
-}
-
-test "in any window, Tab brings each control of the largest puzzle into full view" {
-  set_time_limit(120s)
-  levers = Bell.all.map(bell => "{bell.letter}1{bell.letter}2{bell.letter}3").join("")
-  tab = open_tab("/#{"C1".repeat(48)}/{".".repeat(32)}/{levers}/{"W".repeat(40)}")
-  (width, height) = each((320, 568), (390, 800), (740, 360), (800, 600), (1280, 800))
-  tab.resize(width, height)
-
-  // The masthead's four buttons, Listen, the tune if it scrolls, and 33 levers come before the bar.
-  stops = if width == 320 or height == 360 { 39 } else { 38 }
-  for _ in 0..stops {
-    tab.press("tab")
-    focused = tab.bounding_box(css(":focus"))
-    expect 0.0 <= focused.y and focused.y + focused.height <= tab.bounding_box(css(".controls")).y
-  }
-
-  tab.press("tab")
-  expect tab.is_focused("Hint")
 }
 
 test "random play never panics, or breaks the claims in session.stet" {

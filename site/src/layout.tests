@@ -176,3 +176,41 @@ test "a notice covers no part of the game, nor Mute" {
     expect tab.bounding_boxes(parts).filter(part => part.overlaps(notice)) == []
   }
 }
+
+test "the largest song fits a phone and a small laptop, with no lever under the controls" {
+  tab = open_tab("/#12")
+  for (width, height) in [(390, 800), (1366, 660)] {
+    tab.resize(width, height)
+    expect not tab.overflows_horizontally(css("html"))
+    levers = tab.bounding_box(css(".keyboard"))
+    expect levers.y + levers.height <= tab.bounding_box(css(".controls")).y
+  }
+}
+
+test "a lever that's reached by Tab isn't hidden under the controls" {
+  tab = open_tab("/#12")
+  tab.resize(1280, 560)
+  tab.focus("Strike low G, 3 notches")
+  tab.press("tab")
+  expect tab.is_focused("Strike low G, 6 notches")
+  expect not tab.bounding_box(css(":focus")).overlaps(tab.bounding_box(css(".controls")))
+}
+
+test "in any window, Tab brings each control of the largest puzzle into full view" {
+  set_time_limit(120s)
+  levers = Bell.all.map(bell => "{bell.letter}1{bell.letter}2{bell.letter}3").join("")
+  tab = open_tab("/#{"C1".repeat(48)}/{".".repeat(32)}/{levers}/{"W".repeat(40)}")
+  (width, height) = each((320, 568), (390, 800), (740, 360), (800, 600), (1280, 800))
+  tab.resize(width, height)
+
+  // The masthead's four buttons, Listen, the tune if it scrolls, and 33 levers come before the bar.
+  stops = if width == 320 or height == 360 { 39 } else { 38 }
+  for _ in 0..stops {
+    tab.press("tab")
+    focused = tab.bounding_box(css(":focus"))
+    expect 0.0 <= focused.y and focused.y + focused.height <= tab.bounding_box(css(".controls")).y
+  }
+
+  tab.press("tab")
+  expect tab.is_focused("Hint")
+}

@@ -1,36 +1,10 @@
+// Opening the workshop over a game, and bringing out the machine's controls.
 import test_tabs { css, open_tab, wait }
-import ../helpers/drafts { compose }
-import ../helpers/player { Ear, follow_hints_to_par, heard, marks, status, strike }
+import ../helpers/drafts { drafted_drum }
+import ../helpers/player { Ear, click_all, heard, status, strike, tally }
 import ../speaker { Speaker }
 
 with test_tabs, Speaker = Ear {}
-
-test "a composed tune becomes a puzzle that a friend can open and solve" {
-  set_time_limit(120s)
-  tab = compose(["low G", "C", "E", "G", "high C", "G", "E"])
-  tab.type("Title", "50% / #1 für Ana?")
-  tab.type("Machine", "Fiendish")
-  tab.click("Pin the drum")
-  wait(5s)
-  tab.click("Copy link")
-  link = tab.copied() else panic("nothing was copied")
-
-  friend = open_tab("/#{link.cut('#').1 else ""}", browser: "friend")
-  expect marks(friend, "h2") == "50% / #1 für Ana?"
-  expect marks(friend, ".bead") == "g C E G C′ G E"
-  expect friend.count(css(".baton")) == 5 * 3
-  follow_hints_to_par(friend)
-  expect status(friend).starts_with("Par!")
-}
-
-test "the link of a tune with no title ends in the usual one" {
-  set_time_limit(120s)
-  tab = compose(["C", "D", "E", "C", "D", "E"])
-  tab.type("Title", each("", "  "))
-  tab.click("Pin the drum")
-  wait(5s)
-  expect tab.address().ends_with("/A%20Tune%20of%20Your%20Own")
-}
 
 test "a look at the workshop leaves the game in hand, and its drum turning" {
   tab = open_tab("/")
@@ -45,13 +19,29 @@ test "a look at the workshop leaves the game in hand, and its drum turning" {
   expect heard() == "EDC" and status(tab) == "3 of 6 notes. The next is E."
 }
 
-test "closing the workshop calls off the pinning" {
-  tab = compose([])
-  tab.click("Start from Hot Cross Buns")
-  expect marks(tab, ".draft .bead") == "E D C E D C"
-  tab.click("Pin the drum")
-  expect tab.is_disabled("Add C")
-  tab.click("Close")
-  wait(5s)
-  expect marks(tab, "h2") == "1. Hot Cross Buns"
+test "keys don't reach the game, even after the workshop's focused button is disabled or gone" {
+  set_time_limit(120s)
+  tab = open_tab("/#1")
+
+  // This moves the test to Chromium, which takes the focus from such a button.
+  tab.set_reduced_motion(true)
+  strike(tab, "E3")
+  click_all(tab, ["Workshop", "Add C"])
+  click_all(
+    tab,
+    each(["Clear"][..], ["Clear", "Bring it back"][..], [css(".note"), "Remove the note"][..]),
+  )
+  wait(1s)
+  for key in ["backspace", "shift+backspace", "e", "e"] {
+    tab.press(key)
+    expect tally(tab)[0] == "1"
+  }
+}
+
+test "the machine is folded away until it's asked for, and begins as 12 bare notches" {
+  tab = open_tab("/")
+  tab.click("Workshop")
+  expect not tab.is_visible("Add a notch")
+  tab.click("Make the machine by hand")
+  expect tab.is_visible("Add a notch") and drafted_drum(tab) == "............"
 }

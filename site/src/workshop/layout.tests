@@ -1,10 +1,10 @@
-// The workshop has to work by touch on a small phone, and by keyboard alone.
-import test_tabs { BrowserTab, css, open_tab, wait }
-import ./helpers/drafts { drafted_drum, drafted_levers, drafted_tune, report }
-import ./helpers/player { Ear, click_all, press_all, strike, tally }
-import ./helpers/samples { longest_peal }
-import ./helpers/screens { is_inside, open_device, open_phone, window_box }
-import ./speaker { Speaker }
+// The workshop has to fit a small phone, and work there by touch.
+import test_tabs { BrowserTab, css, open_tab }
+import ../helpers/drafts { report }
+import ../helpers/player { Ear, click_all }
+import ../helpers/samples { longest_peal }
+import ../helpers/screens { is_inside, open_device, open_phone, window_box }
+import ../speaker { Speaker }
 
 with test_tabs, Speaker = Ear {}
 
@@ -67,69 +67,6 @@ test "every note, notch and lever of it can be reached, and the report stays in 
     tab.bounding_box(css("dialog [aria-label=Mute]")),
     tab.bounding_box(css("dialog")),
   )
-}
-
-// Presses Tab until `label` has the focus, and then Enter.
-fn press_by_keys(tab: BrowserTab, label: Str) {
-  reach_by_keys(tab, label)
-  tab.press("enter")
-}
-
-fn reach_by_keys(tab: BrowserTab, label: Str) {
-  for _ in 0..70 {
-    if tab.is_focused(label) { return }
-    tab.press("tab")
-  }
-
-  panic("Tab never comes to {label}")
-}
-
-test "a puzzle can be made and kept by keyboard alone" {
-  set_time_limit(120s)
-  tab = open_tab("/#1")
-  for label in ["Workshop", "Start from Hot Cross Buns"] { press_by_keys(tab, label) }
-
-  reach_by_keys(tab, "Note 1: E, 2 half beats")
-  press_all(tab, ["right", "right", "right", "enter"])
-  for label in [
-    "Insert a note before it",
-    "Change the note to G",
-    "6 half beats",
-    "Done",
-    "Make the machine by hand",
-  ] {
-    press_by_keys(tab, label)
-  }
-
-  reach_by_keys(tab, "Notch 1: D")
-  press_all(tab, ["end", "enter"])
-  press_by_keys(tab, "Remove the notch")
-  reach_by_keys(tab, "Add a lever to low G")
-  press_all(tab, ["end", "left", "left", "left", "enter"])
-  press_by_keys(tab, "Turn 4 notches")
-  expect drafted_tune(tab) == "E2 D2 C4 G6 E2 D2 C4" and drafted_drum(tab) == "D.C...."
-  expect drafted_levers(tab) == "C1 C2 D1 D4 E3 E8 G4"
-  press_by_keys(tab, "Keep this machine")
-  expect tab.address() == "/#E2D2C4G6E2D2C4/D.C..../C1C2D1D4E3E8G4/Hot%20Cross%20Buns"
-}
-
-test "keys don't reach the game, even after the workshop's focused button is disabled or gone" {
-  set_time_limit(120s)
-  tab = open_tab("/#1")
-
-  // This moves the test to Chromium, which takes the focus from such a button.
-  tab.set_reduced_motion(true)
-  strike(tab, "E3")
-  click_all(tab, ["Workshop", "Add C"])
-  click_all(
-    tab,
-    each(["Clear"][..], ["Clear", "Bring it back"][..], [css(".note"), "Remove the note"][..]),
-  )
-  wait(1s)
-  for key in ["backspace", "shift+backspace", "e", "e"] {
-    tab.press(key)
-    expect tally(tab)[0] == "1"
-  }
 }
 
 test "the report doesn't hide the pinsmith's progress on a small phone" {

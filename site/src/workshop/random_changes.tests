@@ -1,12 +1,12 @@
 // Makes the same random changes to a draft in two tabs and to a plain model, and compares them.
 import random
 import test_tabs { BrowserTab, css }
-import ./helpers/drafts {
+import ../helpers/drafts {
   choose_notch, choose_note, chosen_part, copy_of_song_1, drafted_drum, drafted_levers,
   drafted_tune, open_bench, report,
 }
-import ./helpers/player { Ear, click_all, tally }
-import ./speaker { Speaker }
+import ../helpers/player { Ear, click_all, tally }
+import ../speaker { Speaker }
 
 with test_tabs, Speaker = Ear {}
 

@@ -1,10 +1,11 @@
-// Keeping a puzzle that was made by hand.
+// Making a puzzle of the draft, by Keep this machine or by Pin the drum.
 import test_tabs { BrowserTab, css, open_tab, wait }
-import ./helpers/drafts {
-  choose_note, copy_of_song_1, drafted_drum, drafted_levers, drafted_tune, open_bench, report,
+import ../helpers/drafts {
+  choose_note, compose, copy_of_song_1, drafted_drum, drafted_levers, drafted_tune, open_bench,
+  report,
 }
-import ./helpers/player { Ear, click_all, marks, status, strike, tally }
-import ./speaker { Speaker }
+import ../helpers/player { Ear, click_all, follow_hints_to_par, marks, status, strike, tally }
+import ../speaker { Speaker }
 
 with test_tabs, Speaker = Ear {}
 
@@ -137,4 +138,51 @@ test "each level has its own number of notches and levers, and its own longest t
   expect tab.count(css(".wheel :is(.pin, .bare)")) == notches
   turns = tab.texts(css(".baton .turn")).filter_map(turn => turn.to_int())
   expect turns.size == levers and turns.all(turn => turn <= longest)
+}
+
+test "a composed tune becomes a puzzle that a friend can open and solve" {
+  set_time_limit(120s)
+  tab = compose(["low G", "C", "E", "G", "high C", "G", "E"])
+  tab.type("Title", "50% / #1 für Ana?")
+  tab.type("Machine", "Fiendish")
+  tab.click("Pin the drum")
+  wait(5s)
+  tab.click("Copy link")
+  link = tab.copied() else panic("nothing was copied")
+
+  friend = open_tab("/#{link.cut('#').1 else ""}", browser: "friend")
+  expect marks(friend, "h2") == "50% / #1 für Ana?"
+  expect marks(friend, ".bead") == "g C E G C′ G E"
+  expect friend.count(css(".baton")) == 5 * 3
+  follow_hints_to_par(friend)
+  expect status(friend).starts_with("Par!")
+}
+
+test "the link of a tune with no title ends in the usual one" {
+  set_time_limit(120s)
+  tab = compose(["C", "D", "E", "C", "D", "E"])
+  tab.type("Title", each("", "  "))
+  tab.click("Pin the drum")
+  wait(5s)
+  expect tab.address().ends_with("/A%20Tune%20of%20Your%20Own")
+}
+
+test "a pinning keeps the title that it began with, though another tab replaces the draft" {
+  set_time_limit(120s)
+  (first, second) = (copy_of_song_1(), open_tab("/#2"))
+  first.click("Pin the drum")
+  click_all(second, ["Workshop", "Start from Three Blind Mice"])
+  wait(1s)
+  expect marks(first, "h2") == "Hot Cross Buns"
+}
+
+test "closing the workshop calls off the pinning" {
+  tab = compose([])
+  tab.click("Start from Hot Cross Buns")
+  expect marks(tab, ".draft .bead") == "E D C E D C"
+  tab.click("Pin the drum")
+  expect tab.is_disabled("Add C")
+  tab.click("Close")
+  wait(5s)
+  expect marks(tab, "h2") == "1. Hot Cross Buns"
 }
