@@ -13,22 +13,29 @@ pub table Level | label: Str | fewest_notches: Size | levers_for_a_bell: Turn | 
   fiendish      | "Fiendish" | 24                   | 3                       | 9
 }
 
-// A draft cools for this many rounds, and then the pinsmith starts on another.
-pub const rounds_for_a_draft = 10_000
+// An attempt cools for this many rounds, and then the pinsmith starts on another.
+pub const rounds_for_an_attempt = 10_000
 
-data Draft { puzzle: Puzzle, merit: F64 }
-pub type Pinsmith { level: Level, rng: random.Rng, current: Draft, best: Draft, rounds: Int = 0 }
+data Attempt { puzzle: Puzzle, merit: F64 }
+
+pub type Pinsmith {
+  level: Level,
+  rng: random.Rng,
+  current: Attempt,
+  best: Attempt,
+  rounds: Int = 0,
+}
 
 pub fn Pinsmith.new(tune: [Note], level: Level, seed: Int) -> Pinsmith {
   require tune.size > 0
 
-  draft = first_draft(tune, level, is_bare: true)
-  Pinsmith { level, rng: random.new(seed), current: draft, best: draft }
+  attempt = fresh_attempt(tune, level, is_bare: true)
+  Pinsmith { level, rng: random.new(seed), current: attempt, best: attempt }
 }
 
-// Either kind of first draft can be solved. On a bare drum every note is struck, and otherwise
+// Either kind of fresh attempt can be solved. On a bare drum every note is struck, and otherwise
 // every third note is struck with a lever that turns two notches.
-fn first_draft(tune: [Note], level: Level, is_bare: Bool) -> Draft {
+fn fresh_attempt(tune: [Note], level: Level, is_bare: Bool) -> Attempt {
   var levers = List<Lever>()
   for bell in Bell.all.filter(bell => tune.any(note => note.bell == bell)) {
     for turn in 1..=level.levers_for_a_bell { levers.push(Lever { bell, turn }) }
@@ -44,29 +51,29 @@ fn first_draft(tune: [Note], level: Level, is_bare: Bool) -> Draft {
   while notches.size < max(level.fewest_notches, 2 * tune.size.ceil_div(3)) { notches.push(none) }
 
   puzzle = Puzzle { tune, drum: Drum { notches }, levers }
-  Draft { merit: merit_of(puzzle) else panic("a first draft can be solved"), puzzle }
+  Attempt { merit: merit_of(puzzle) else panic("a fresh attempt can be solved"), puzzle }
 }
 
 pub fn Pinsmith.best_puzzle(self) -> Puzzle { @best.puzzle }
 
 pub fn Pinsmith.tinker(edit self, rounds: Size) {
   for _ in 0..rounds {
-    (drafts, round) = (@rounds / rounds_for_a_draft, @rounds % rounds_for_a_draft)
+    (attempts, round) = (@rounds / rounds_for_an_attempt, @rounds % rounds_for_an_attempt)
 
     // A bare drum tends toward a few pins that are used many times, which suits a tune that repeats
     // itself.
     if round == 0 {
-      @current = first_draft(@best.puzzle.tune, @level, is_bare: drafts % 2 == 1)
+      @current = fresh_attempt(@best.puzzle.tune, @level, is_bare: attempts % 2 == 1)
     }
 
-    heat = 2.5 * (1.0 - F64(round) / F64(rounds_for_a_draft))
+    heat = 2.5 * (1.0 - F64(round) / F64(rounds_for_an_attempt))
     @rounds += 1
     var puzzle = copy @current.puzzle
     for _ in 0..=@rng.below(3) { @alter(edit puzzle) }
 
     merit = merit_of(puzzle) else continue
     if merit < @current.merit + heat * (1.0 - @rng.float()).ln() { continue }
-    @current = Draft { puzzle, merit }
+    @current = Attempt { puzzle, merit }
     if merit > @best.merit { @best = @current }
   }
 }

@@ -24,10 +24,10 @@ test "any tune becomes a puzzle that can be solved and put in a link" (
   }
 }
 
-test "the longest tunes, on one bell or on all, still fit a link after a second draft" {
+test "the longest tunes, on one bell or on all, still fit a link after a second attempt" {
   bells = each(1, Bell.all.size)
   tune = List.filled_by(each(46, 47, 48), i => Note { bell: Bell.all[i % bells], length: 1 })
-  puzzle = pinned(tune, each(Level.all), 1, rounds_for_a_draft + 100)
+  puzzle = pinned(tune, each(Level.all), 1, rounds_for_an_attempt + 100)
   expect links.song_at("{links.code_of(puzzle)}/")?.puzzle.tune == tune
 }
 

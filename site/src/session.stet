@@ -20,8 +20,8 @@ var backlog = Backlog()
 // The copy of a solved game that the machine is playing through by itself.
 var peal: Game? = none
 
-// The lever that has the pointer or the focus.
-var touched: Lever? = none
+// The lever that has the pointer, a finger or the focus.
+var to_preview: Lever? = none
 
 var wants_hint = false
 
@@ -50,7 +50,7 @@ pub live is_performing = listen.running or ringing.recital_place is not none or 
 
 // A preview waits for the drum to stop, since it's counted from where the drum is drawn.
 pub live previewed = if @verdict is :unfinished(_) and not run_machine.running {
-  @touched
+  @to_preview
 } else {
   none
 }
@@ -61,23 +61,23 @@ pub live places = score.places(
   @previewed.map(lever => @game.phrase_of(lever)) else [],
 )
 
-pub fn touch(lever: Lever) { @touched = lever }
+pub fn start_preview(lever: Lever) { @to_preview = lever }
 
-pub fn let_go(lever: Lever) {
-  if @touched == lever { @touched = none }
+pub fn end_preview(lever: Lever) {
+  if @to_preview == lever { @to_preview = none }
 }
 
 pub fn ask_for_hint() { @wants_hint = true }
 
 pub fn open(chosen: Song) {
   @song = chosen
-  @touched = none
+  @to_preview = none
   start_over()
 }
 
 pub fn strike(lever: Lever) {
   if not @game.strike(lever) { return }
-  @touched = none
+  @to_preview = none
   @wants_hint = false
   hush()
   @backlog.add(@game.catch_up(), Clock.monotonic())

@@ -24,14 +24,14 @@ view Baton(lever: Lever) {
     aria-label={wording.lever_name(lever)}
     aria-disabled={session.verdict is not :unfinished(_)}
     on.press={session.strike(lever)}
-    on.pointerenter={session.touch(lever)}
-    on.pointerleave={session.let_go(lever)}
+    on.pointerenter={session.start_preview(lever)}
+    on.pointerleave={session.end_preview(lever)}
     // Once another finger has slid, a new one sends no pointer events.
-    on.touchstart={session.touch(lever)}
-    on.touchend={session.let_go(lever)}
-    on.touchcancel={session.let_go(lever)}
-    on.focus={session.touch(lever)}
-    on.blur={session.let_go(lever)}
+    on.touchstart={session.start_preview(lever)}
+    on.touchend={session.end_preview(lever)}
+    on.touchcancel={session.end_preview(lever)}
+    on.focus={session.start_preview(lever)}
+    on.blur={session.end_preview(lever)}
   >
     <span class="cap">{lever.bell.mark}</span>
     <span class="turn">"+{lever.turn}"</span>

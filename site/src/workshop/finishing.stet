@@ -3,7 +3,7 @@ import router
 import ../draft { fewest_notes }
 import ../links
 import ../par { best_solution }
-import ../pinsmith { Level, Pinsmith, rounds_for_a_draft }
+import ../pinsmith { Level, Pinsmith, rounds_for_an_attempt }
 import ../puzzle { Puzzle }
 import ../shelf
 import ./reporting
@@ -12,7 +12,7 @@ import ./workshop
 
 pub const batches = 100
 
-const drafts = 6
+const attempts = 6
 
 pub var batches_done = 0
 
@@ -28,7 +28,7 @@ pub action pin_drum(level: Level) {
   for batch in 0..batches {
     @batches_done = batch
     await sleep(1ms)
-    smith.tinker(drafts * rounds_for_a_draft / batches)
+    smith.tinker(attempts * rounds_for_an_attempt / batches)
   }
 
   puzzle = smith.best_puzzle()
