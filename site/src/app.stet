@@ -14,8 +14,8 @@ import ./views/belfry { BronzePaint }
 import ./views/composer { Composer }
 import ./views/contents { Contents }
 import ./views/controls
+import ./views/game_levers
 import ./views/help { Help }
-import ./views/keyboard
 import ./views/mute { MuteButton }
 import ./views/play { Play }
 import ./views/town { Town }
@@ -34,7 +34,7 @@ claim never uses session.start_over except [keys.press, controls.Controls, sessi
 claim never uses session.open except [navigation.follow_address]
 
 // Only the keys and the levers strike, and only a strike hurries the drum or records a best.
-claim never uses session.strike except [keys.press, keyboard.Baton]
+claim never uses session.strike except [keys.press, game_levers.Baton]
 claim never uses Game.catch_up except [session.strike]
 claim never uses progress.record except [session.strike]
 

@@ -6,8 +6,8 @@ import ../workshop/finishing
 import ../workshop/reporting
 import ../workshop/saved_draft
 import ../workshop/workshop
-import ./barrel { Barrel }
-import ./levers { Levers }
+import ./draft_drum { DraftDrum }
+import ./draft_levers { DraftLevers }
 
 fn toggle_fold() {
   workshop.toggle_fold()
@@ -23,8 +23,8 @@ pub view Bench() {
   </h3>
   if reporting.is_shown { <ReportBar/> }
   if workshop.is_unfolded {
-    <Barrel/>
-    <Levers/>
+    <DraftDrum/>
+    <DraftLevers/>
   }
 }
 

@@ -17,10 +17,10 @@ import ../workshop/saved_draft
 import ../workshop/workshop
 import ./belfry { HangingBell }
 import ./bench { Bench }
+import ./draft_tune { DraftTune, NoteTools }
 import ./mute { MuteButton }
 import ./panel { Panel }
 import ./pressable { Pressable }
-import ./stave { NoteTools, Stave }
 
 const lengths: List<Length> = [1, 2, 3, 4, 6, 8]
 
@@ -42,7 +42,7 @@ pub view Composer() {
         </div>
         <Bells/>
         <Tools/>
-        <Draft/>
+        <TuneBox/>
         <Order/>
         if finishing.pin_drum.running {
           <progress
@@ -58,7 +58,7 @@ pub view Composer() {
   </Panel>
 }
 
-view Draft() {
+view TuneBox() {
   <div class="draft">
     <div class="caption">
       <small role="status">
@@ -70,7 +70,7 @@ view Draft() {
       </small>
       <NoteTools new_length={@new_length}/>
     </div>
-    if not saved_draft.tune.is_empty() { <Stave/> }
+    if not saved_draft.tune.is_empty() { <DraftTune/> }
   </div>
 }
 

@@ -7,8 +7,8 @@ import ../ringing
 import ../session
 import ./belfry { Belfry }
 import ./controls { Controls }
-import ./keyboard { Keyboard }
-import ./tune { Tune }
+import ./game_levers { GameLevers }
+import ./game_tune { GameTune }
 import ./wheel { Wheel }
 
 // A tune that scrolls has this many pixels for a note. So the narrowest phone shows thirteen, which
@@ -20,7 +20,7 @@ pub view Play() {
   <main>
     <section class="sheet">
       <Heading/>
-      <SongTune/>
+      <ScrollingTune/>
     </section>
     <div class="machine" key={links.code_of(session.song.puzzle)}>
       <div class="drum-case">
@@ -34,7 +34,7 @@ pub view Play() {
       </div>
       <div class="tower">
         <Belfry bells={session.song.puzzle.bells()}/>
-        <Keyboard/>
+        <GameLevers/>
       </div>
     </div>
     <Controls/>
@@ -42,7 +42,7 @@ pub view Play() {
 }
 
 // On a small phone the tune is one line, which scrolls to keep up.
-view SongTune() {
+view ScrollingTune() {
   live followed = ringing.recital_place else match session.verdict {
     :unfinished(place) | :astray(place) => place
     :solved => session.places.count(place => place.sounded is not none)
@@ -58,7 +58,7 @@ view SongTune() {
     }
   }
 
-  <Tune
+  <GameTune
     id="song-tune"
     style.--note-width="{note_width}px"
     places={session.places}

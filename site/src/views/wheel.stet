@@ -16,7 +16,7 @@ pub view Wheel(drum: Drum, passed: Size, previewed_turn: Size) {
   <svg class="wheel" viewBox="-200 -214 400 412" role="img" aria-label={describe(drum, passed)}>
     <Metals/>
     <g class="turning rim" style.rotate="{-degrees}deg">
-      <Barrel/>
+      <Brasswork/>
       for i, pin in drum.notches key i {
         (x, y) = notch_center(i, count, pin_orbit)
         <g transform="translate({x} {y})">
@@ -51,7 +51,7 @@ view Metals() {
   </defs>
 }
 
-view Barrel() {
+view Brasswork() {
   <circle class="teeth" r="186" pathLength="144"/>
   <circle class="brass" r="183"/>
   <circle class="track" r="176"/>

@@ -10,7 +10,7 @@ import ../workshop/reporting
 import ../workshop/saved_draft
 import ./rack { Rack }
 
-pub view Stave() {
+pub view DraftTune() {
   pitches = saved_draft.tune.map(note => note.bell.semitones)
   lowest = pitches.min() else 0
   span = max(7, (pitches.max() else 0) - lowest)

@@ -7,10 +7,10 @@ import ../workshop/saved_draft
 import ./rack { Rack }
 import ./wheel { Wheel }
 
-pub view Barrel() {
+pub view DraftDrum() {
   notches = saved_draft.machine.drum.notches
 
-  <div class="barrel">
+  <div class="draft-drum">
     <div class="end-view" aria-hidden="true">
       <Wheel drum={saved_draft.machine.drum} passed={0} previewed_turn={0}/>
     </div>

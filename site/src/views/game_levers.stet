@@ -1,11 +1,11 @@
-// The levers, in a column for each bell.
+// The game's levers, in a column for each bell.
 import ../drum { Lever }
 import ../keys
 import ../session
 import ../wording
 import ./pressable { Pressable }
 
-pub view Keyboard() {
+pub view GameLevers() {
   <div class="keyboard" role="group" aria-label="Levers">
     for bell in session.song.puzzle.bells() {
       <div class="column" style.--bell={bell.color}>

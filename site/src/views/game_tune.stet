@@ -1,8 +1,8 @@
-// The tune, as a row of beads that rise and fall with its pitch and fill in as they ring.
+// The game's tune, as a row of beads that rise and fall with its pitch and fill in as they ring.
 import ../score { Place }
 
 // `current` is the place to point at.
-pub view Tune(places: [Place], current: Size?, ...ol) {
+pub view GameTune(places: [Place], current: Size?, ...ol) {
   pitches = places.filter_map(place => place.wanted?.semitones)
   lowest = pitches.min() else 0
   span = max(7, (pitches.max() else 0) - lowest)

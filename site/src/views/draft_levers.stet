@@ -8,7 +8,7 @@ import ../workshop/editing
 import ../workshop/saved_draft
 import ./rack { Rack }
 
-pub view Levers() {
+pub view DraftLevers() {
   <section class="part" aria-label="The levers">
     <header>
       <hgroup><h4>"The levers"</h4><p>"A bell has up to three, no two alike."</p></hgroup>

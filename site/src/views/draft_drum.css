@@ -1,4 +1,4 @@
-.barrel { display: grid; grid-template-columns: 210px minmax(0, 1fr); align-items: start; gap: 20px; }
+.draft-drum { display: grid; grid-template-columns: 210px minmax(0, 1fr); align-items: start; gap: 20px; }
 
 .track {
   display: grid;
@@ -50,7 +50,7 @@
 .pins .bare { box-shadow: 0 0 0 1px #a67f4588; }
 
 @media (max-width: 860px) {
-  .barrel { display: block; }
+  .draft-drum { display: block; }
   .end-view { display: none; }
 }
 
