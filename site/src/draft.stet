@@ -1,8 +1,9 @@
 // A puzzle that's being made, and the changes to it. None of them can break a limit.
 import ./bell { Bell }
 import ./drum { Drum, Lever, Turn, longest_turn }
+import ./identity { is_same_puzzle }
 import ./notation { fits_keyboard, most_notches, most_notes }
-import ./puzzle { Length, Note }
+import ./puzzle { Length, Note, Puzzle }
 
 // A shorter tune can be drafted, but not made into a puzzle.
 pub const fewest_notes = 6
@@ -27,13 +28,13 @@ pub fn Draft.is_blank(self) -> Bool {
   @tune.is_empty() and @title.is_blank() and @machine == bare_machine
 }
 
-// The order in which the levers were added makes no difference.
 pub fn Draft.is_same_as(self, other: Draft) -> Bool {
-  @tune == other.tune
-    and @title == other.title
-    and @machine.drum == other.machine.drum
-    and @machine.levers.all(lever => other.machine.levers.has(lever))
-    and other.machine.levers.all(lever => @machine.levers.has(lever))
+  @title == other.title
+    and is_same_puzzle(@machine.puzzle_with(@tune), other.machine.puzzle_with(other.tune))
+}
+
+pub fn Machine.puzzle_with(self, tune: [Note]) -> Puzzle {
+  Puzzle { tune, drum: @drum, levers: @levers }
 }
 
 // Returns none if that would break a limit.
@@ -43,16 +44,6 @@ pub fn machine_of(drum: Drum, levers: [Lever]) -> Machine? {
 
   if drum.notches.size > most_notches or not fits_keyboard(levers) { return none }
   Machine { drum, levers }
-}
-
-// A machine is saved as it is in a link, as "drum/levers".
-pub fn write_machine(machine: Machine) -> Text {
-  "{notation.write_drum(machine.drum)}/{notation.write_levers(machine.levers)}"
-}
-
-pub fn parse_machine(text: Str) -> Machine? {
-  (drum, levers) = text.cut('/')
-  machine_of(try notation.parse_drum(drum), try notation.parse_levers(try levers))
 }
 
 pub type TuneChange = add(Note) | remove_last | replace(List<Note>) | at(place: Size, NoteChange)

@@ -1,7 +1,8 @@
 // What follows the # in a song's address. A song from the songbook goes by its number. Any other is
-// written out in full, as "tune/drum/levers/title", so that a link needs no server.
+// written out in full, as its code, a slash and its title, so that a link needs no server.
 import ./drum { Lever }
-import ./notation { Written }
+import ./identity { code_of }
+import ./notation
 import ./par { best_solution, can_finish }
 import ./puzzle { Puzzle }
 import ./songbook { Song, songs }
@@ -9,26 +10,14 @@ import ./songbook { Song, songs }
 pub const longest_title = 40
 pub const usual_title = "A Tune of Your Own"
 
-// A puzzle has one code and one link, in whatever order its levers come.
-fn write_in_order(puzzle: Puzzle) -> Written {
-  levers = puzzle.levers.sorted_by(lever => (lever.bell.semitones, lever.turn))
-  notation.write(Puzzle { ..puzzle, levers })
-}
-
-pub fn code_of(puzzle: Puzzle) -> Text {
-  written = write_in_order(puzzle)
-  "{written.tune}/{written.drum}/{written.levers}"
-}
-
-pub fn puzzle_coded(code: Str) -> Puzzle? { written_song("{code}/")?.puzzle }
-
 pub fn title_from(text: Str) -> Text {
   if text.is_blank() { usual_title } else { text.trim().first_chars(longest_title) }
 }
 
 pub fn address_of(puzzle: Puzzle, title: Str) -> Href {
-  written = write_in_order(puzzle)
-  "#{written.tune}/{written.drum}/{written.levers}/{title_from(title)}"
+  // A hole in an Href would escape the code's slashes too.
+  address = "#{code_of(puzzle)}/{title_from(title).percent_encode()}"
+  safe_href(address) else panic("a fragment is a safe address")
 }
 
 // Returns none if the address is damaged, or its puzzle can't be solved.
@@ -52,8 +41,8 @@ fn written_song(fragment: Str) -> Song? {
   parts = fragment.split('/').list()
 
   // Only the slash after the levers shows that none of them was cut off.
-  [tune, drum, levers, _, ..] = parts else return none
-  puzzle = try notation.parse(Written { tune, drum, levers })
+  if parts.size < 4 { return none }
+  puzzle = try notation.parse_start(fragment)
   Song {
     title: title_from(parts[3..].join("/")),
     tip: "This one was pinned in the workshop. Send a friend its link, and see who finds par.",

@@ -1,6 +1,7 @@
 // Puzzles in writing, for the songbook and for links. A tune is a letter and a length for each
 // note, as in "E2 D2 C4". Levers are a letter and a turn each, as in "E3 C1". A drum has a letter
-// for each pin and a dot for each bare notch, as in "DC..". Spaces mean nothing.
+// for each pin and a dot for each bare notch, as in "DC..". Spaces mean nothing. A machine is
+// "drum/levers", and a whole puzzle is "tune/drum/levers".
 import ./bell { Bell }
 import ./drum { Drum, Lever, Turn }
 import ./puzzle { Length, Note, Puzzle }
@@ -12,22 +13,33 @@ pub const most_levers_for_a_bell = 3
 
 pub data Written { tune: Text, drum: Text, levers: Text }
 
-pub fn write(puzzle: Puzzle) -> Written {
-  Written {
-    tune: write_tune(puzzle.tune),
-    drum: write_drum(puzzle.drum),
-    levers: write_levers(puzzle.levers),
-  }
+pub fn write(puzzle: Puzzle) -> Text {
+  "{write_tune(puzzle.tune)}/{write_machine(puzzle.drum, puzzle.levers)}"
+}
+
+pub fn write_machine(drum: Drum, levers: [Lever]) -> Text {
+  "{write_drum(drum)}/{write_levers(levers)}"
 }
 
 pub fn write_tune(tune: [Note]) -> Text {
   tune.map(note => "{note.bell.letter}{note.length}").join("")
 }
 
-pub fn write_drum(drum: Drum) -> Text { drum.notches.map(pin => pin?.letter else ".").join("") }
+fn write_drum(drum: Drum) -> Text { drum.notches.map(pin => pin?.letter else ".").join("") }
 
-pub fn write_levers(levers: [Lever]) -> Text {
+fn write_levers(levers: [Lever]) -> Text {
   levers.map(lever => "{lever.bell.letter}{lever.turn}").join("")
+}
+
+// Reads the puzzle that `text` starts with. More may follow, after another slash.
+pub fn parse_start(text: Str) -> Puzzle? {
+  [tune, drum, levers, ..] = text.split('/').list() else return none
+  parse(Written { tune, drum, levers })
+}
+
+pub fn parse_machine(text: Str) -> (Drum, List<Lever>)? {
+  (drum, levers) = text.cut('/')
+  (try parse_drum(drum), try parse_levers(try levers))
 }
 
 pub fn parse(written: Written) -> Puzzle? {
@@ -64,7 +76,7 @@ pub fn parse_levers(text: Str) -> List<Lever>? {
   levers
 }
 
-pub fn parse_drum(text: Str) -> Drum? {
+fn parse_drum(text: Str) -> Drum? {
   var notches = List<Bell?>()
   for letter in text.replace(" ", "").bytes {
     notches.push(if letter == '.' { none } else { some(try parse_bell(letter)) })

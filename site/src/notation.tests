@@ -10,7 +10,7 @@ test "a puzzle is read letter by letter" {
 test "a puzzle that the page has room for is read back as it was written" (puzzle: Puzzle) {
   has_room =
     1 <= puzzle.tune.size <= 48 and puzzle.drum.notches.size <= 32 and fits_keyboard(puzzle.levers)
-  expect parse(write(puzzle)) == if has_room { some(puzzle) } else { none }
+  expect parse_start(write(puzzle)) == if has_room { some(puzzle) } else { none }
 }
 
 test "a miswritten tune is refused" {

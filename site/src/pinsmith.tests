@@ -1,3 +1,4 @@
+import ./identity
 import ./links
 import ./notation
 import ./par { best_solution }
@@ -18,7 +19,7 @@ test "any tune becomes a puzzle that can be solved and put in a link" (
   puzzle = pinned(tune, level, seed, 40)
   expect puzzle.tune == tune
   expect best_solution(puzzle) is not none
-  expect notation.parse(notation.write(puzzle)) == puzzle
+  expect notation.parse_start(notation.write(puzzle)) == puzzle
   for note in tune {
     expect puzzle.levers_of(note.bell).size == if level == :fiendish { 3 } else { 2 }
   }
@@ -28,7 +29,7 @@ test "the longest tunes, on one bell or on all, still fit a link after a second 
   bells = each(1, Bell.all.size)
   tune = List.filled_by(each(46, 47, 48), i => Note { bell: Bell.all[i % bells], length: 1 })
   puzzle = pinned(tune, each(Level.all), 1, rounds_for_an_attempt + 100)
-  expect links.song_at("{links.code_of(puzzle)}/")?.puzzle.tune == tune
+  expect links.song_at("{identity.code_of(puzzle)}/")?.puzzle.tune == tune
 }
 
 test "the drum takes over at least half of a real tune" {

@@ -2,7 +2,7 @@
 import json { Json }
 import storage
 import ./game { Game }
-import ./links { code_of, puzzle_coded }
+import ./identity { code_of, puzzle_coded }
 import ./puzzle { Puzzle, is_solution }
 
 // The key is the whole puzzle, so a result never passes to a song that's been moved or pinned anew.

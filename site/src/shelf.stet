@@ -2,7 +2,8 @@
 import json { Json }
 import storage
 import widgets/toasts
-import ./links { code_of }
+import ./identity { code_of, puzzle_coded }
+import ./links
 import ./par { best_solution }
 import ./puzzle { Puzzle }
 
@@ -25,7 +26,7 @@ live records = @saved.all
 pub live newest_first = first_of_each_puzzle(@records)
 
 fn read_record(saved_as: Str, label: Label) -> Pinned? {
-  puzzle = try links.puzzle_coded(saved_as)
+  puzzle = try puzzle_coded(saved_as)
   Pinned { code: code_of(puzzle), saved_as, puzzle, label }
 }
 

@@ -1,5 +1,6 @@
 // The songbook's table of contents, with how the player has done at each song.
 import icons { Icon }
+import ../identity
 import ../links
 import ../navigation
 import ../par { best_solution }
@@ -38,7 +39,7 @@ pub view Contents(on.close) {
 }
 
 view Shelf(on.choose) {
-  playing = links.code_of(session.song.puzzle)
+  playing = identity.code_of(session.song.puzzle)
 
   <h3>"Your puzzles"</h3>
   <ol class="shelf" tabindex="-1">

@@ -1,6 +1,6 @@
 // The screen on which a song is played.
 import icons { Icon }
-import ../links
+import ../identity
 import ../navigation
 import ../progress
 import ../ringing
@@ -22,7 +22,7 @@ pub view Play() {
       <Heading/>
       <ScrollingTune/>
     </section>
-    <div class="machine" key={links.code_of(session.song.puzzle)}>
+    <div class="machine" key={identity.code_of(session.song.puzzle)}>
       <div class="drum-case">
         // The key cuts to the replay and back, where the drum would otherwise spin in silence.
         <Wheel

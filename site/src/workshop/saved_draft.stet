@@ -2,11 +2,10 @@
 // which may be another tab's that this one has yet to show.
 import storage
 import ../draft {
-  Draft, Machine, MachineChange, TuneChange, bare_machine, changed_tune, parse_machine,
-  write_machine,
+  Draft, Machine, MachineChange, TuneChange, bare_machine, changed_tune, machine_of,
 }
 import ../notation
-import ../puzzle { Note, Puzzle }
+import ../puzzle { Note }
 import ./choice
 
 live saved_tune = storage.slot("carillon-draft", "", on.outside_change: choice.clear())
@@ -16,11 +15,15 @@ live saved_machine = storage.slot("carillon-machine", "", on.outside_change: cho
 pub live tune = read_tune(@saved_tune.value)
 pub live title = @saved_title.value
 pub live machine = read_machine(@saved_machine.value)
-pub live puzzle = Puzzle { tune: @tune, drum: @machine.drum, levers: @machine.levers }
+pub live puzzle = @machine.puzzle_with(@tune)
 
 // A part that's missing or damaged starts afresh.
 fn read_tune(saved: Str) -> List<Note> { notation.parse_tune(saved) else [] }
-fn read_machine(saved: Str) -> Machine { parse_machine(saved) else bare_machine }
+
+fn read_machine(saved: Str) -> Machine {
+  (drum, levers) = notation.parse_machine(saved) else return bare_machine
+  machine_of(drum, levers) else bare_machine
+}
 
 pub fn set_title(text: Str) { @saved_title.set(text) }
 
@@ -50,7 +53,7 @@ pub fn change_machine(change: MachineChange) -> Changed<Machine>? {
     // On a machine that this tab has yet to see, only adding a part is sure to do what was meant.
     if earlier != shown and change is not (:add_notch | :add_lever(_)) { return none }
     later = try earlier.changed(change)
-    it = write_machine(later)
+    it = notation.write_machine(later.drum, later.levers)
     some(Changed { earlier, later })
   })
 }
@@ -62,10 +65,11 @@ pub fn swap_tune(notes: [Note]) -> List<Note> {
 
 // Returns the draft that was saved until now.
 pub fn swap_draft(take wanted: Draft) -> Draft {
-  written = @saved_machine.change(it => replace(edit it, write_machine(wanted.machine)))
+  written = notation.write_machine(wanted.machine.drum, wanted.machine.levers)
+  earlier_machine = @saved_machine.change(it => replace(edit it, written))
   Draft {
     tune: swap_tune(wanted.tune),
     title: @saved_title.change(it => replace(edit it, wanted.title)),
-    machine: read_machine(written),
+    machine: read_machine(earlier_machine),
   }
 }
