@@ -23,9 +23,6 @@
   --popover: #23274d;
 }
 
-/* The bar of controls sticks to the window's foot, and would otherwise cover what has the focus. */
-html { scroll-padding-bottom: 130px; }
-
 body {
   min-height: 100dvh;
   background: linear-gradient(#0b0e26, #1e2250 45%, #4a3566 78%, #a55f5e) fixed #0b0e26;
@@ -83,15 +80,9 @@ button svg { pointer-events: none; }
 
 @media (max-width: 760px) {
   :root { --pier: 4px; }
-  html { scroll-padding-bottom: 200px; }
   .page { padding: 0 8px 6px; }
   .masthead { min-height: 40px; }
   h1 { font-size: 18px; }
-}
-
-/* Here the bar of controls can gain a row, and a scrollbar that came with it would move its buttons. */
-@media (460px <= width <= 620px) and (max-height: 639px) {
-  html { scrollbar-gutter: stable; }
 }
 
 @media (prefers-reduced-motion: reduce) {

@@ -39,11 +39,11 @@ test "two clicks in one place undo par, and ask for no hint" {
   expect status(tab) == "The tune begins on E. Strike one of its levers."
 }
 
-// The bar has one row or several in these, and they're short enough to scroll or have room to
-// spare.
+// These have each of the layouts in controls.css, and they're short enough to scroll or have room
+// to spare.
 const windows: List<(Int, Int)> = [
-  (320, 568), (320, 1400), (360, 640), (500, 900), (520, 560), (560, 1400), (761, 761), (780, 1200),
-  (844, 340), (900, 1200), (1280, 800), (1920, 1080),
+  (320, 568), (320, 1400), (360, 640), (500, 900), (520, 560), (560, 1400), (700, 1200), (761, 761),
+  (780, 1200), (844, 340), (900, 1200), (1280, 800), (1920, 1080),
 ]
 
 // Where Hint, Undo and Start over are in each window. Nothing else that can be pressed may be

@@ -15,7 +15,7 @@ hgroup { flex: 1; min-width: 0; }
 h2 { margin: 0; font: 400 min(26px, 2.6vw) / 1.2 var(--font-heading); overflow: hidden; text-overflow: ellipsis; white-space: nowrap; }
 hgroup p { margin: 0; color: var(--faint); }
 
-/* Its width doesn't follow its label, which could wrap the tip and so move all that's below. */
+/* A width that followed its label could wrap the tip, and so move Undo. See controls.css. */
 .listen { flex: none; width: 7.5em; padding-inline: 0; }
 
 .tally { display: flex; gap: 20px; margin: 0; text-align: center; }
