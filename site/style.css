@@ -1,4 +1,5 @@
 @import "stet/look";
+@import "./fittings.css";
 
 @palette { color: #e8b95a; gray: cool }
 

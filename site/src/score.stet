@@ -23,6 +23,18 @@ pub fn places(tune: [Note], steps: [Step], phrase: [Bell]) -> List<Place> {
   })
 }
 
+// How high each of a tune's notes is drawn, from 0 for the lowest to 1 for the highest. A tune that
+// spans less than a fifth stops short of 1, so that its small steps look small.
+pub fn heights(bells: [Bell]) -> List<F64> {
+  pitches = bells.map(bell => bell.semitones)
+  lowest = pitches.min() else 0
+  span = max(7, (pitches.max() else 0) - lowest)
+  pitches.map(pitch => F64(pitch - lowest) / F64(span))
+}
+
+expect heights([:c, :high_c, :d, :c]) == [0.0, 1.0, 2.0 / 12.0, 0.0]
+expect heights([:e, :c]) == [4.0 / 7.0, 0.0]
+
 pub fn share_rung(all_places: [Place]) -> F64 {
   rung = all_places.count(place => place.sounded is not none and not place.is_wrong())
   F64(rung) / F64(all_places.count(place => place.wanted is not none))

@@ -31,7 +31,7 @@
 }
 
 .bell { display: block; width: 100%; overflow: visible; user-select: none; }
-.arch .bell { border-top: 7px solid #6b4526; }
+.arch .bell { border-top: 7px solid var(--beam); }
 .paint { position: absolute; width: 0; height: 0; }
 
 .crown { fill: none; stroke: #8a5c28; stroke-width: 5; }

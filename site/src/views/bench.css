@@ -32,8 +32,8 @@ h3 button {
 .finding small { display: block; color: var(--faint); font-size: 11px; line-height: 14px; letter-spacing: 0.1em; text-transform: uppercase; }
 .finding p { margin: 0; font-size: 17px; line-height: 22px; }
 
-.lamp { display: grid; place-items: center; width: 34px; height: 34px; border-radius: 50%; background: #ffffff14; color: var(--faint); font-size: 18px; }
-.solvable .lamp { background: radial-gradient(circle at 35% 30%, #fff3c4, #dba02c); box-shadow: 0 0 16px #ffcf7099; color: var(--ink); }
+.report:not(.solvable) .lamp { background: #ffffff14; color: var(--faint); }
+.solvable .lamp { background: var(--gold); box-shadow: 0 0 16px #ffcf7099; }
 
 @media (max-width: 760px) {
   .report { gap: 8px; padding: 4px 6px 4px 10px; }

@@ -31,7 +31,7 @@ fieldset { display: grid; grid-template-columns: minmax(0, 1fr); gap: 14px; min-
 small { color: var(--faint); }
 
 .bells { display: grid; grid-template-columns: repeat(11, 1fr); }
-.bells button { min-width: 0; padding: 0; border-top: 6px solid #6b4526; border-radius: 0; touch-action: manipulation; }
+.bells button { min-width: 0; padding: 0; border-top: 6px solid var(--beam); border-radius: 0; touch-action: manipulation; }
 .bells button:hover { background: #ffffff12; }
 
 .order { display: grid; grid-template-columns: 2fr 1fr auto; align-items: end; gap: 10px; max-width: none; }

@@ -31,19 +31,8 @@
 .controls p { flex: 1 1 var(--message-width, 0%); margin: 0; }
 .buttons { display: flex; flex-wrap: wrap; justify-content: end; gap: 6px; }
 
-.medal {
-  display: grid;
-  place-items: center;
-  width: 34px;
-  height: 34px;
-  border-radius: 50%;
-  background: radial-gradient(circle at 35% 30%, #f4f6fa, #8f98ab);
-  color: var(--ink);
-  font-size: 18px;
-  animation: award 0.7s cubic-bezier(0.2, 1.6, 0.4, 1);
-}
-
-.medal.gold { background: radial-gradient(circle at 35% 30%, #fff3c4, #dba02c); box-shadow: 0 0 20px #ffcf70; }
+.medal { background: radial-gradient(circle at 35% 30%, #f4f6fa, #8f98ab); animation: award 0.7s cubic-bezier(0.2, 1.6, 0.4, 1); }
+.medal.gold { background: var(--gold); box-shadow: 0 0 20px #ffcf70; }
 
 @keyframes award { from { scale: 0; rotate: -120deg; } }
 

@@ -13,7 +13,7 @@ pub view DraftLevers() {
     <header>
       <hgroup><h4>"The levers"</h4><p>"A bell has up to three, no two alike."</p></hgroup>
     </header>
-    <Rack id="levers" class="frame" aria-label="Your levers">
+    <Rack id="levers" class="oak-frame frame" aria-label="Your levers">
       for bell in Bell.all { <Column bell={bell}/> }
     </Rack>
     <Turns/>
@@ -45,8 +45,7 @@ view Column(bell: Bell) {
 
       // A socket and its lever are one button, which so keeps the focus as a lever is added.
       <button
-        class="plain"
-        class.lever={place is not none}
+        class={if place is none { "plain socket" } else { "plain oak-lever lever" }}
         tabindex={if is_chosen or (is_first and choice.lever is none) { 0 } else { -1 }}
         aria-label={
           if place is some(lever) {

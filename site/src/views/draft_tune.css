@@ -7,7 +7,7 @@
   display: grid;
   grid-template-columns: repeat(auto-fill, minmax(31px, 1fr));
   /* The lines of a stave, which the first layer hides behind each row's lengths. */
-  background: linear-gradient(#0000 var(--lines), var(--night) 0), repeating-linear-gradient(#ffffff14 0 1px, #0000 1px calc(var(--lines) / 4.1));
+  background: linear-gradient(#0000 var(--lines), var(--night) 0), repeating-linear-gradient(var(--stave-line) 0 1px, #0000 1px calc(var(--lines) / 4.1));
   background-size: 100% var(--row);
 }
 
@@ -25,24 +25,8 @@
 .note:focus-visible { z-index: 1; outline: 2px solid #fff; outline-offset: 0; }
 .note[aria-pressed="true"] { background-color: #f0c67426; box-shadow: inset 0 0 0 1px var(--brass); }
 
-.bead, .length { position: absolute; left: 50%; translate: -50%; }
-
-.bead {
-  bottom: calc(var(--foot) + var(--height) * var(--rise));
-  display: grid;
-  place-items: center;
-  width: var(--bead);
-  height: var(--bead);
-  border: 2px solid var(--bell);
-  border-radius: 50%;
-  background: var(--night);
-  color: var(--bell);
-  font: 700 14px / 1 var(--font-sans);
-  transition: background 0.15s, box-shadow 0.15s;
-}
-
+.bead { font-size: 14px; }
 [aria-pressed="true"] .bead { background: var(--bell); color: var(--ink); }
-[aria-current] .bead { box-shadow: 0 0 0 2px #fff, 0 0 14px 3px var(--bell); }
 
 .marked { background-color: #d9364a33; }
 .marked .bead::after {
@@ -61,7 +45,10 @@
 
 /* The rule under the number is as long as the note. */
 .length {
+  position: absolute;
   bottom: 3px;
+  left: 50%;
+  translate: -50%;
   width: 100%;
   padding-bottom: 3px;
   background: linear-gradient(var(--bell), var(--bell)) bottom / calc(var(--length) * 3px) 2px no-repeat;

@@ -3,6 +3,7 @@ import icons { Icon }
 import ../notation { most_notes }
 import ../puzzle { Length, Note }
 import ../ringing
+import ../score
 import ../wording
 import ../workshop/choice
 import ../workshop/editing
@@ -11,13 +12,11 @@ import ../workshop/saved_draft
 import ./rack { Rack }
 
 pub view DraftTune() {
-  pitches = saved_draft.tune.map(note => note.bell.semitones)
-  lowest = pitches.min() else 0
-  span = max(7, (pitches.max() else 0) - lowest)
+  heights = score.heights(saved_draft.tune.map(note => note.bell))
 
   <Rack id="notes" class="stave" aria-label="Notes">
     for place, note in saved_draft.tune key place {
-      <NoteButton place={place} note={note} height={F64(note.bell.semitones - lowest) / F64(span)}/>
+      <NoteButton place={place} note={note} height={heights[place]}/>
     }
   </Rack>
 }

@@ -1,11 +1,4 @@
-.keyboard {
-  display: flex;
-  padding: 14px var(--pier) 18px;
-  border-top: 6px solid #6b4526;
-  border-radius: 0 0 10px 10px;
-  background: repeating-linear-gradient(1deg, #0000 0 9px, #00000018 9px 11px), linear-gradient(#3f2716, #28180e);
-  box-shadow: inset 0 6px 10px #0008;
-}
+.keyboard { display: flex; padding: 14px var(--pier) 18px; }
 
 .column {
   display: flex;
@@ -19,6 +12,8 @@
 }
 
 .baton {
+  --thickness: 5px;
+  --cast: 0 8px 8px;
   position: relative;
   display: flex;
   align-items: center;
@@ -29,9 +24,6 @@
   height: 44px;
   padding: 0;
   border-radius: 9px 9px 20px 20px;
-  background: linear-gradient(#f0cf9a, var(--oak) 45%, #b9884c);
-  box-shadow: 0 5px 0 #6f4a22, 0 8px 8px #0009, inset 0 1px 0 #fff8;
-  color: var(--ink);
   font: 700 19px / 1 var(--font-sans);
   cursor: pointer;
   touch-action: manipulation;
@@ -39,7 +31,7 @@
   transition: translate 0.08s, box-shadow 0.08s, filter 0.2s;
 }
 
-.baton:active, .baton.down { translate: 0 4px; box-shadow: 0 1px 0 #6f4a22, 0 2px 3px #0009; }
+.baton:active, .baton.down { translate: 0 4px; box-shadow: 0 1px 0 var(--oak-edge), 0 2px 3px #0009; }
 /* This fills the place that a pressed lever sinks from, so that it stays under the pointer. */
 .baton:active::before { content: ""; position: absolute; inset: -4px 0 50%; }
 .baton:focus-visible { outline: 3px solid #fff; outline-offset: 2px; }
@@ -49,16 +41,7 @@
 
 @keyframes beckon { to { outline-offset: 5px; } }
 
-.cap {
-  display: grid;
-  place-items: center;
-  width: 26px;
-  height: 26px;
-  border-radius: 50%;
-  background: var(--bell);
-  box-shadow: 0 0 0 1.5px #4a2f14;
-  font-size: 15px;
-}
+.cap { width: 26px; height: 26px; font-size: 15px; }
 
 kbd {
   position: absolute;

@@ -6,7 +6,7 @@ import ../wording
 import ./pressable { Pressable }
 
 pub view GameLevers() {
-  <div class="keyboard" role="group" aria-label="Levers">
+  <div class="oak-frame keyboard" role="group" aria-label="Levers">
     for bell in session.song.puzzle.bells() {
       <div class="column" style.--bell={bell.color}>
         for lever in session.song.puzzle.levers_of(bell) key lever.turn { <Baton lever={lever}/> }
@@ -18,7 +18,7 @@ pub view GameLevers() {
 // A locked lever isn't `disabled`, since that would take the focus from it.
 view Baton(lever: Lever) {
   <Pressable
-    class="plain baton"
+    class="plain oak-lever baton"
     class.down={session.shown.lever_down() == lever}
     class.hinted={session.hint == :strike(lever)}
     aria-label={wording.lever_name(lever)}

@@ -18,33 +18,15 @@ li {
   height: calc(var(--bead) + var(--rise) + var(--foot));
   margin: 0;
   /* The lines of a stave. */
-  background: repeating-linear-gradient(#ffffff14 0 1px, transparent 1px 24.6%) top / 100% calc(100% - var(--foot)) no-repeat;
+  background: repeating-linear-gradient(var(--stave-line) 0 1px, transparent 1px 24.6%) top / 100% calc(100% - var(--foot)) no-repeat;
 }
 
-.bead, small, .double-bar { position: absolute; left: 50%; translate: -50%; }
+small, .double-bar { position: absolute; left: 50%; translate: -50%; }
 
-.bead {
-  bottom: calc(var(--foot) + var(--height) * var(--rise));
-  display: grid;
-  place-items: center;
-  width: var(--bead);
-  height: var(--bead);
-  border: 2px solid var(--bell);
-  border-radius: 50%;
-  background: var(--night);
-  color: var(--bell);
-  font: 700 calc(var(--bead) * 0.54) / 1 var(--font-sans);
-  transition: background 0.15s, box-shadow 0.15s;
-}
-
+.bead { font-size: calc(var(--bead) * 0.54); }
 .rung:not(.wrong) .bead { background: var(--bell); color: var(--ink); }
 .wrong .bead { opacity: 0.55; }
-
-[aria-current] .bead {
-  z-index: 1;
-  color: #fff;
-  box-shadow: 0 0 0 2px #fff, 0 0 14px 3px var(--bell);
-}
+[aria-current] .bead { z-index: 1; color: #fff; }
 
 .double-bar {
   top: 0;

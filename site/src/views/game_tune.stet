@@ -3,9 +3,8 @@ import ../score { Place }
 
 // `current` is the place to point at.
 pub view GameTune(places: [Place], current: Size?, ...ol) {
-  pitches = places.filter_map(place => place.wanted?.semitones)
-  lowest = pitches.min() else 0
-  span = max(7, (pitches.max() else 0) - lowest)
+  // The place after the tune's end has no note, and lies at the bottom.
+  heights = score.heights(places.filter_map(place => place.wanted)) + [0.0]
 
   <ol
     class="tune"
@@ -15,8 +14,7 @@ pub view GameTune(places: [Place], current: Size?, ...ol) {
     ...
   >
     for i, place in places key i {
-      height = place.wanted.map(bell => F64(bell.semitones - lowest) / F64(span)) else 0.0
-      <Slot place={place} height={height} is_current={current == i}/>
+      <Slot place={place} height={heights[i]} is_current={current == i}/>
     }
   </ol>
 }
