@@ -1,6 +1,6 @@
 // What the game's screen shows and says, as a song is played.
 import test_tabs { BoundingBox, BrowserTab, css, open_tab, wait }
-import ./helpers/player { Ear, click_all, marks, status, strike, tally }
+import ./helpers/player { Ear, click_all, marks, sounds, status, strike, tally }
 import ./speaker { Speaker }
 
 with test_tabs, Speaker = Ear {}
@@ -13,6 +13,21 @@ test "the first screen has the first tune, its levers and its par" {
   expect tally(tab) == ["0", "2", "–"]
   expect status(tab) == "The tune begins on E. Strike one of its levers."
   expect tab.is_disabled("Undo") and tab.is_disabled("Start over")
+}
+
+test "README.md's example plays as it's shown, from the songbook and from its link" {
+  (address, heading) =
+    each(("/", "1. Hot Cross Buns"), ("/#E2D2C4E2D2C4/D.C...../C1C2D1D4E3E8/My%20Buns", "My Buns"))
+
+  tab = open_tab(address)
+  expect marks(tab, "h2") == heading
+  tab.press("e")
+  wait(2s)
+  expect sounds() == "E.D..C"
+  tab.press("d")
+  wait(1s)
+  expect sounds() == "E.D..C" + "E......D..C"
+  expect status(tab) == "Par! Nobody can ring it in fewer than 2 strikes."
 }
 
 test "a strike fills in its notes, and numbers the one that was struck" {
